@@ -1,0 +1,15 @@
+# Notes
+
+## Open questions
+- **What if only some of the worms spin?** The spec has two endings and no line between them. Here the eggs were bought on credit, at one cocoon for every two eggs. The scroll ends in cocoons if they pay that debt, and in pawned coats if they don't, or if there are none.
+- **What if a rule outgrows the worms?** The spec says that hunger grows faster than the tree, and that the rule is short. Hunger grows fivefold at each stage, so a rule with more than four leaves is refused, and so is one of more than 60 symbols.
+- **Which way does the scroll read?** A Song handscroll unrolls from the right. This one reads from the left, since its captions are English and a viewer opens it at the left, where the ending would otherwise be.
+
+## Rules that must always hold
+1. In every scene, the black and the pale together are exactly the tree that would have grown unpicked.
+2. A picked leaf cancels everything that would have grown from it, and every other leaf grows into a shoot.
+3. Every leaf eaten was hanging on the living tree, and no leaf is eaten twice.
+4. Only worms that were fully fed at all five stages spin.
+5. No worm starves while a leaf hangs, and the family picks no leaf that the worms don't need.
+6. The worms' hunger grows faster than the tree, whatever the rule.
+7. The scroll ends in cocoons or in pawned coats, never both, and a household that fed all its worms keeps its coats.
