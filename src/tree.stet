@@ -64,7 +64,7 @@ pub fn Tree.marks(self, scene: Scene) -> List<Mark> {
 
 // Turns every leaf into a shoot. `scene` is the one that shows `crown`, if any does.
 fn sprout(crown: Crown, branching: Rule, scene: Scene?) -> Crown {
-  var next = Crown { wood: crown.wood, leaves: [], level: crown.level + 1 }
+  var next = Crown { wood: copy crown.wood, leaves: [], level: crown.level + 1 }
   steps_to_tip = F64(longest_run(branching.steps))
   for index, leaf in crown.leaves {
     var rng = random.stream(crown.level, index)

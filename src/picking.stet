@@ -1,0 +1,64 @@
+// What becomes of each leaf of the unpicked tree.
+import random
+import ./rule { LeafCount }
+import ./tree { Leaf, Scene }
+
+// A leaf is lost if it would have grown from one that was picked in an earlier scene.
+pub type Fate = hanging | picked | lost
+
+pub fn count(fates: [Fate], wanted: Fate) -> Int { fates.count(fate => fate == wanted) }
+
+// The fates of the next scene's leaves, before any of them is picked.
+pub fn regrow(fates: [Fate], leaf_count: LeafCount) -> List<Fate> {
+  claim result.size == fates.size * leaf_count
+  claim every index, fate in result {
+    fate == if fates[index / leaf_count] is :hanging { Fate.hanging } else { Fate.lost }
+  }
+
+  List.filled_by(fates.size * leaf_count, index => {
+    if fates[index / leaf_count] is :hanging { Fate.hanging } else { Fate.lost }
+  })
+}
+
+// Picks `wanted` of the hanging leaves, starting with those of the lowest rank.
+pub fn pick(edit fates: List<Fate>, ranks: [Int], wanted: Int) {
+  require ranks.size == fates.size
+  proved require 0 <= wanted <= count(fates, :hanging)
+  claim fates.size == (old fates).size
+  claim every index, fate in fates {
+    fate == (old fates)[index] or (fate is :picked and (old fates)[index] is :hanging)
+  }
+
+  claim count(fates, :picked) == count(old fates, :picked) + wanted
+  claim count(fates, :hanging) == count(old fates, :hanging) - wanted
+
+  var order = List.filled_by(fates.size, index => index), taken = 0
+  order.sort_by_int(index => ranks[index])
+  for done, index in order {
+    invariant fates.size == (old fates).size and 0 <= taken <= wanted
+    invariant every at, fate in fates {
+      fate == (old fates)[at] or (fate is :picked and (old fates)[at] is :hanging)
+    }
+
+    invariant count(fates, :picked) == count(old fates, :picked) + taken
+    invariant count(fates, :hanging) == count(old fates, :hanging) - taken
+    invariant taken == wanted or every at in order[..done] { fates[at] is not :hanging }
+
+    if taken < wanted and fates[index] is :hanging {
+      fates[index] = :picked
+      taken += 1
+    }
+  }
+}
+
+// Young worms can only eat the tender leaves at the top of the tree. From the fourth stage they eat
+// anything, so the family works up from the bottom, and the last leaves are the hardest to reach.
+// Nobody picks in a straight line, so chance moves each leaf up or down a little.
+pub fn ranks(leaves: [Leaf], scene: Scene) -> List<Int> {
+  var rng = random.new(scene)
+  leaves.map(leaf => {
+    height = leaf.at.y + 0.5 * rng.float()
+    rank = 1000.0 * if scene < 3 { -height } else { height }
+    rank.to_int() else panic("a tree is only a few shoots high")
+  })
+}

@@ -1,0 +1,18 @@
+import vectors { vec2 }
+
+test "only a hanging leaf grows a living shoot" {
+  expect regrow([:picked, :hanging, :lost], 2) == [:lost, :lost, :hanging, :hanging, :lost, :lost]
+}
+
+test "picking goes by rank, and passes over leaves that aren't there" {
+  var fates: List<Fate> = [:hanging, :lost, :hanging, :hanging]
+  pick(edit fates, [5, 0, 9, 1], 2)
+  expect fates == [:picked, :lost, :hanging, :picked]
+}
+
+test "young worms get the top of the tree, and old ones the bottom first" {
+  leaves = [0.0, 3.0].map(height => Leaf { at: vec2(0.0, height), heading: 0.0 })
+  scene = each(0..5)
+  [low, high] = ranks(leaves, scene) else panic("there are two leaves")
+  expect (high < low) == (scene < 3)
+}
