@@ -1,0 +1,113 @@
+// One season of silkworms. At each stage the family picks and feeds, and then the tree grows.
+import ./picking { Fate, count }
+import ./rule
+import ./tree { Scene, Tree, scene_count }
+
+pub const bites_per_leaf = 1000
+
+pub type Eggs = Int where it >= 0, "can't be negative"
+
+// The bites that one worm needs at each stage.
+pub const appetites: [Int; scene_count] = [1, 5, 25, 125, 625]
+
+// Hunger grows faster than any tree.
+claim every scene in 1..scene_count { appetites[scene] > rule.max_leaves * appetites[scene - 1] }
+
+// `worms` began the stage, and `fed` of them ate their fill. The others starved. `fates` is the
+// tree after the picking, leaf by leaf.
+pub data Stage { worms: Int, fed: Int, fates: List<Fate> }
+
+pub fn Stage.picked(self) -> Int { count(@fates, :picked) }
+
+// Each worm that was fed had its fill of leaves that were picked at this stage.
+spec fn is_fed_from_the_tree(stage: Stage, appetite: Int) -> Bool {
+  0 <= stage.fed <= stage.worms
+    and stage.fed * appetite <= bites_per_leaf * stage.fates.count(fate => fate == :picked)
+}
+
+// One leaf fewer wouldn't have been enough, and a worm starves only if the tree is bare and what's
+// left in the basket wouldn't fill it.
+spec fn wastes_nothing(stage: Stage, appetite: Int) -> Bool {
+  spare = bites_per_leaf * stage.fates.count(fate => fate == :picked) - stage.fed * appetite
+  spare < bites_per_leaf
+    and (stage.fed == stage.worms or (spare < appetite and not stage.fates.has(:hanging)))
+}
+
+// Just the fed worms carry on, and a leaf is lost exactly if it would have grown from one that
+// wasn't left hanging.
+spec fn follows(earlier: Stage, later: Stage, leaf_count: rule.LeafCount) -> Bool {
+  later.worms == earlier.fed
+    and later.fates.size == earlier.fates.size * leaf_count
+    and every index, fate in later.fates {
+      (fate is :lost) == (earlier.fates[index / leaf_count] is not :hanging)
+    }
+}
+
+pub type Season { pub readonly stages: List<Stage> }
+  claim @stages.size == scene_count
+
+pub fn raise(eggs: Eggs, mulberry: Tree) -> Season {
+  claim result.stages[0].worms == eggs and not result.stages[0].fates.has(:lost)
+  claim every scene in 1..scene_count {
+    follows(result.stages[scene - 1], result.stages[scene], mulberry.leaf_count)
+  }
+
+  claim every scene in 0..scene_count {
+    is_fed_from_the_tree(result.stages[scene], appetites[scene])
+      and wastes_nothing(result.stages[scene], appetites[scene])
+  }
+
+  // No silk comes from nothing: a cocoon takes an egg, and a whole life's meals from the tree.
+  claim 0 <= result.cocoons() <= eggs
+  claim every stage in result.stages { result.cocoons() <= stage.fed }
+  claim result.cocoons() * 781 <= bites_per_leaf * result.stages.sum(stage => stage.picked())
+
+  first = feed(eggs, List.filled(mulberry.crowns[0].leaves.size, :hanging), mulberry, 0)
+  second = next_stage(first, mulberry, 1)
+  third = next_stage(second, mulberry, 2)
+  fourth = next_stage(third, mulberry, 3)
+  fifth = next_stage(fourth, mulberry, 4)
+  Season { stages: [first, second, third, fourth, fifth] }
+}
+
+fn next_stage(earlier: Stage, mulberry: Tree, scene: Scene) -> Stage {
+  proved require earlier.fed >= 0
+  claim follows(earlier, result, mulberry.leaf_count)
+  claim is_fed_from_the_tree(result, appetites[scene]) and wastes_nothing(result, appetites[scene])
+
+  feed(earlier.fed, picking.regrow(earlier.fates, mulberry.leaf_count), mulberry, scene)
+}
+
+// If leaves run short, the family fills as many worms as it can, since a half-fed one spins
+// nothing.
+fn feed(worms: Int, grown: [Fate], mulberry: Tree, scene: Scene) -> Stage {
+  proved require worms >= 0, not grown.has(:picked)
+  claim result.worms == worms and result.fates.size == grown.size
+  claim every index, fate in result.fates { (fate is :lost) == (grown[index] is :lost) }
+  claim is_fed_from_the_tree(result, appetites[scene]) and wastes_nothing(result, appetites[scene])
+
+  appetite = appetites[scene]
+  fed = min(worms, count(grown, :hanging) * bites_per_leaf / appetite)
+  var fates = copy grown
+  ranks = picking.ranks(mulberry.crowns[scene].leaves, scene)
+  picking.pick(edit fates, ranks, (fed * appetite).ceil_div(bites_per_leaf))
+  Stage { worms, fed, fates }
+}
+
+pub fn Season.eggs(self) -> Int { @stages[0].worms }
+
+pub fn Season.cocoons(self) -> Int { @stages[scene_count - 1].fed }
+
+// The eggs were bought on credit, at a cocoon for every two.
+pub fn Season.debt(self) -> Int { @eggs().ceil_div(2) }
+
+pub type Ending = cocoons | pawned_coats
+
+pub fn Season.ending(self) -> Ending {
+  claim (result is :cocoons) == (@cocoons() > 0 and 2 * @cocoons() >= @eggs())
+
+  // A household that brought all its worms through never loses its coats.
+  claim if @cocoons() == @eggs() and @eggs() > 0 { result is :cocoons }
+
+  if @cocoons() > 0 and @cocoons() >= @debt() { :cocoons } else { :pawned_coats }
+}

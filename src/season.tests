@@ -1,0 +1,46 @@
+fn standard_season(eggs: Eggs) -> Season { raise(eggs, tree.grow(rule.parse(rule.standard))) }
+
+fn pickings(season: Season) -> List<Int> { season.stages.map(stage => stage.picked()) }
+
+fn survivors(season: Season) -> List<Int> { season.stages.map(stage => stage.fed) }
+
+test "a careful household feeds every worm, and leaves are left over" {
+  // The tree bears 9, 24, 66, 174 and 408 leaves.
+  season = standard_season(300)
+  expect pickings(season) == [1, 2, 8, 38, 188]
+  expect count(season.stages[4].fates, :hanging) == 220
+  expect season.cocoons() == 300 and season.ending() == :cocoons
+}
+
+test "a bold household runs short at the last stage" {
+  // The tree bears 9, 24, 63, 150 and 255 leaves.
+  season = standard_season(520)
+  expect pickings(season) == [1, 3, 13, 65, 255]
+  expect survivors(season) == [520, 520, 520, 520, 408]
+  expect season.ending() == :cocoons
+}
+
+test "a tree that's stripped early bears nothing more, and no worm spins" {
+  season = standard_season(2000)
+  expect pickings(season) == [2, 10, 33, 0, 0]
+  expect survivors(season) == [2000, 2000, 1320, 0, 0]
+  expect season.ending() == :pawned_coats
+}
+
+test "one egg too many pawns the coats" {
+  // The 601st egg costs one more leaf at each middle stage, so the last has 168 in place of 207.
+  expect standard_season(600).cocoons() == 331 and standard_season(600).ending() == :cocoons
+  expect standard_season(601).cocoons() == 268 and standard_season(601).ending() == :pawned_coats
+}
+
+test "with no eggs nothing is picked, and there's no silk" {
+  season = standard_season(0)
+  expect pickings(season) == [0, 0, 0, 0, 0]
+  expect season.ending() == :pawned_coats
+}
+
+test "the most eggs that can be counted strip the sapling" {
+  season = standard_season(Int.max_value())
+  expect survivors(season) == [9000, 0, 0, 0, 0]
+  expect season.debt() == 1 << 62 and season.ending() == :pawned_coats
+}
