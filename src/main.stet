@@ -1,14 +1,21 @@
-// mulberry [--rule RULE]
+// mulberry EGGS [--rule RULE] [--out FILE]
 import cli
+import io
 import ./rule
+import ./scroll
+import ./season
+import ./tree
 
-// Checks a mulberry's branching rule.
+// Paints an SVG handscroll of a mulberry that's picked to feed silkworms.
 data Options {
-  // the shoot that each leaf becomes: F wood, L leaf, + - turn, [ ] fork
-  rule: Text = rule.standard,
+  eggs: season.Eggs,           // how many eggs the household hatches: try 300, 600 and 700
+  rule: Text = rule.standard,  // the shoot that a leaf becomes: F wood, L leaf, + - turn, [ ] fork
+  out: cli.File?,              // where to save the scroll, in place of printing it
 }
 
-Options is cli.Cli { rule as "-r --rule RULE" }
+Options is cli.Cli {
+  eggs as "EGGS", rule as "-r --rule RULE", out as "-o --out FILE"
+}
 
 fn main() -> u8 {
   options = cli.read<Options>("mulberry") catch e { return cli.report(e) }
@@ -16,6 +23,11 @@ fn main() -> u8 {
     return cli.report(cli.invalid("mulberry", problem.message))
   }
 
-  Console.print("L -> {branching.text}")
+  mulberry = tree.grow(branching)
+  picture = scroll.paint(mulberry, season.raise(options.eggs, mulberry))
+  io.save_or_print(options.out?.path(), add => add(picture)) catch e {
+    return io.report(1, "mulberry: {e}")
+  }
+
   0
 }

@@ -1,18 +1,41 @@
 // These tests run the real main on a simulated machine.
-import server/scenarios { CommandResult, run_command }
+import server/scenarios { CommandResult, read_file, run_command }
 
 fn with_tool(scene: fn()) { scenarios.run(main, autostart: false, scene) }
 
-test "a bad rule is refused, with the reason" with scenarios {
+test "a saved scroll is the same as a printed one" with scenarios {
   with_tool(() => {
-    refused = run_command("--rule F[L")
+    printed = run_command("600")
+    expect printed.exit_code == 0
+    expect printed.stdout.starts_with("<svg ") and printed.stdout.ends_with("</svg>\n")
+    expect run_command("600 -o scroll.svg") == CommandResult {}
+    expect read_file("scroll.svg") == printed.stdout
+  })
+}
+
+test "bad eggs and bad rules are refused, with the reason" with scenarios {
+  (arguments, reason) = each(
+    ("600 --rule F[L", "the rule has a [ with no ]"),
+    ("-1", "can't be negative"),
+    ("many", "EGGS"),
+    ("", "EGGS"),
+  )
+  with_tool(() => {
+    refused = run_command(arguments)
     expect refused.exit_code == 2 and refused.stdout == ""
-    expect refused.stderr.contains("the rule has a [ with no ]")
+    expect refused.stderr.contains(reason)
   })
 }
 
 test "a rule may begin with a turn" with scenarios {
   with_tool(() => {
-    expect run_command("--rule=-FL") == CommandResult { stdout: "L -> -FL\n" }
+    expect run_command("600 --rule=-FL").stdout.starts_with("<svg ")
+  })
+}
+
+test "a scroll that can't be saved is reported" with scenarios {
+  with_tool(() => {
+    result = run_command("600 -o missing/scroll.svg")
+    expect result.exit_code == 1 and result.stderr.contains("no such file or folder")
   })
 }

@@ -1,7 +1,7 @@
 // What becomes of each leaf of the unpicked tree.
 import random
 import ./rule { LeafCount }
-import ./tree { Leaf, Scene }
+import ./tree { Leaf, Scene, scene_count }
 
 // A leaf is lost if it would have grown from one that was picked in an earlier scene.
 pub type Fate = hanging | picked | lost
@@ -51,14 +51,14 @@ pub fn pick(edit fates: List<Fate>, ranks: [Int], wanted: Int) {
   }
 }
 
-// Young worms can only eat the tender leaves at the top of the tree. From the fourth stage they eat
-// anything, so the family works up from the bottom, and the last leaves are the hardest to reach.
-// Nobody picks in a straight line, so chance moves each leaf up or down a little.
+// Growing worms need the tender leaves at the tips, so the tree is cut back from the outside in. At
+// the last stage they eat anything, so the family works outward, and the last leaves are the
+// hardest to reach. Nobody picks in a straight line, so chance moves each leaf in or out a little.
 pub fn ranks(leaves: [Leaf], scene: Scene) -> List<Int> {
   var rng = random.new(scene)
   leaves.map(leaf => {
-    height = leaf.at.y + 0.5 * rng.float()
-    rank = 1000.0 * if scene < 3 { -height } else { height }
+    reach = leaf.at.y + 0.6 * leaf.at.x.abs() + 0.3 * rng.float()
+    rank = 1000.0 * if scene < scene_count - 1 { -reach } else { reach }
     rank.to_int() else panic("a tree is only a few shoots high")
   })
 }

@@ -10,9 +10,9 @@ test "picking goes by rank, and passes over leaves that aren't there" {
   expect fates == [:picked, :lost, :hanging, :picked]
 }
 
-test "young worms get the top of the tree, and old ones the bottom first" {
+test "picking starts at the top, until the last stage" {
   leaves = [0.0, 3.0].map(height => Leaf { at: vec2(0.0, height), heading: 0.0 })
   scene = each(0..5)
   [low, high] = ranks(leaves, scene) else panic("there are two leaves")
-  expect (high < low) == (scene < 3)
+  expect (high < low) == (scene < 4)
 }

@@ -1,6 +1,6 @@
 // The branching rule, which spells out the shoot that a leaf turns into.
 
-pub const standard = "F[+FL]F[--FL]+FL"
+pub const standard = "F[++L]F[--L]+L"
 
 pub const max_symbols = 60
 

@@ -1,3 +1,5 @@
+import ./spelling { spell }
+
 test "a rule is read into steps, with forks inside forks" {
   rule = parse("F [+F[-L]] L")
   expect rule.text == "F[+F[-L]]L"
@@ -20,18 +22,6 @@ test "a rule may reach its limits, but not pass them" {
   expect parse("FLLLLL") fails :too_many_leaves
   expect parse("F".repeat(59) + "L").steps.size == 60
   expect parse("F".repeat(60) + "L") fails :too_long
-}
-
-fn spell(steps: [Step]) -> Text {
-  steps
-    .map(step => match step {
-      :wood => "F"
-      :leaf => "L"
-      :left => "+"
-      :right => "-"
-      :fork(inner) => "[{spell(inner)}]"
-    })
-    .join("")
 }
 
 test "steps that are spelled out read back the same, if they make a short shoot" (

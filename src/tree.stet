@@ -34,7 +34,7 @@ pub type Tree { pub readonly leaf_count: LeafCount, pub readonly crowns: List<Cr
   claim @crowns.size == scene_count
 
 const turn = 0.42
-const shortening = 0.76
+const shortening = 0.9
 
 pub fn grow(branching: Rule) -> Tree {
   var crown = Crown { wood: [], leaves: [Leaf { at: vec2(0.0, 0.0), heading: 0.0 }], level: 0 }
@@ -107,7 +107,7 @@ fn Shoot.follow(self, steps: [Step], start: Tip, edit rng: random.Rng, edit crow
     match step {
       :wood => {
         // Wood wanders a little, and leans toward the light.
-        heading = tip.heading + 0.2 * wobble(edit rng) - 0.1 * tip.heading.sin()
+        heading = tip.heading + 0.2 * wobble(edit rng) - 0.13 * tip.heading.sin()
         length = @step_length * (1.0 + 0.25 * wobble(edit rng))
         limb = Limb {
           from: tip.at,

@@ -1,0 +1,79 @@
+// Brushwork, as pieces of SVG. On the silk, y points down.
+import markup
+import math { pi }
+import vectors { vec2 }
+import ./tree { Point }
+
+// A point that's short to write, for drawings that are listed by hand.
+pub type Spot = (F64, F64)
+
+pub const black = "#1d1a17"
+pub const silk = "#e6d5ae"
+
+// A line that's pressed down at its start, and lifted toward its end. It takes its group's fill.
+pub fn line(spots: [Spot], width: F64 = 1.0) -> Html {
+  spine = curve(spots)
+  stroke(spine, along => width * (0.3 + 0.8 * (pi * (0.08 + 0.92 * along.pow(0.7))).sin()))
+}
+
+// A stroke with rounded ends. `width_at` is given the way along it, from 0 to 1.
+pub fn stroke(spine: [Point], width_at: fn(F64) -> F64) -> Html {
+  require spine.size >= 2
+
+  last = spine.size - 1
+  var near_side = List<Point>(), far_side = List<Point>()
+  for at, point in spine {
+    direction = (spine[min(at + 1, last)] - spine[max(at - 1, 0)]).normalize_or_zero()
+    ahead = direction * (width_at(F64(at) / F64(last)) / 2.0)
+    aside = ahead.perpendicular()
+    if at == 0 {
+      near_side.extend([point - ahead * 0.8 - aside * 0.5, point - ahead * 0.8 + aside * 0.5])
+    }
+
+    near_side.push(point + aside)
+    far_side.push(point - aside)
+    if at == last {
+      near_side.extend([point + ahead * 0.8 + aside * 0.5, point + ahead * 0.8 - aside * 0.5])
+    }
+  }
+
+  "<path d='{outline(near_side + far_side.reversed())}'/>"
+}
+
+// Moves a drawing's (0, 0) to `at`.
+pub fn placed(at: Point, parts: [Html], scale: F64 = 1.0) -> Html {
+  "<g transform='translate({number(at.x)} {number(at.y)}) scale({number(scale)})'>{parts}</g>\n"
+}
+
+pub fn number(value: F64) -> Text {
+  require value.is_finite()
+
+  "{value.round_to(2)}"
+}
+
+fn outline(points: [Point]) -> Text {
+  pairs = points.map(point => "{number(point.x)} {number(point.y)}")
+  "M{pairs.join(" ")}Z"
+}
+
+// Points along a Catmull-Rom spline through the spots. A spot that's given twice makes a corner.
+fn curve(spots: [Spot]) -> List<Point> {
+  require spots.size >= 2
+
+  knots = spots.map(((x, y)) => vec2(x, y))
+  last = knots.size - 1
+  var points: List<Point> = [knots[0]]
+  for at in 0..last {
+    (before, from, to) = (knots[max(at - 1, 0)], knots[at], knots[at + 1])
+    if from == to { continue }
+
+    (leaving, arriving) = (from + (to - before) / 6.0, to - (knots[min(at + 2, last)] - from) / 6.0)
+    for step in 1..=4 {
+      t = F64(step) / 4.0
+      middle = leaving.mix(arriving, t)
+      points.push(from.mix(leaving, t).mix(middle, t).mix(middle.mix(arriving.mix(to, t), t), t))
+    }
+  }
+
+  points
+}

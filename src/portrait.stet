@@ -1,0 +1,142 @@
+// Paints the mulberry in one scene. The foot of its trunk is at (0, 0) on the silk.
+import markup
+import math { pi }
+import vectors { vec2 }
+import ./brush { number }
+import ./ink { Inked }
+import ./tree { Crown, Leaf, Limb, Mark, Point, Scene, Tree, scene_count }
+
+const max_height = 585.0
+const max_width = 860.0
+
+// The old wood lengthens too, so the whole tree is drawn larger in each scene.
+const stature: [F64; scene_count] = [0.62, 0.7, 0.78, 0.88, 1.0]
+const trunk_girths: [F64; scene_count] = [6.5, 8.5, 11.0, 13.5, 16.0]
+
+// Where the tree falls on the silk. It depends only on the unpicked tree. `left` and `right` are
+// how far the crown spreads from the trunk.
+pub data View {
+  trunk_girth: F64,
+  scale: F64,
+  trunk: F64,
+  level: F64,
+  leaf_size: F64,
+  left: F64,
+  right: F64,
+}
+
+pub fn View.of(mulberry: Tree, scene: Scene) -> View {
+  // A weeping tree gets a taller trunk, to keep its branches off the ground.
+  (low, high) = bounds(mulberry.crowns[scene_count - 1])
+  trunk = 0.35 - low.y
+  scale = stature[scene] * min(max_height / (trunk + high.y), max_width / (high.x - low.x))
+
+  crown = mulberry.crowns[scene]
+  (leftmost, rightmost) = bounds(crown)
+  leaf_size = min(30.0, 31.0 / F64(crown.leaves.size).pow(0.09))
+  View {
+    trunk_girth: trunk_girths[scene],
+    scale,
+    trunk,
+    level: F64(crown.level),
+    leaf_size,
+    left: leaf_size - leftmost.x * scale,
+    right: leaf_size + rightmost.x * scale,
+  }
+}
+
+// The corners of a box around the wood. Every leaf stands on wood.
+fn bounds(crown: Crown) -> (Point, Point) {
+  var low = vec2(0.0, 0.0), high = vec2(0.0, 0.0)
+  for mark in crown.wood {
+    if mark.shape is :limb(limb) { (low, high) = (low.min(limb.to), high.max(limb.to)) }
+  }
+
+  (low, high)
+}
+
+pub fn View.on_silk(self, point: Point) -> Point { vec2(point.x, -(point.y + @trunk)) * @scale }
+
+// The thickness of wood at a level. It falls by the same ratio with each shoot, from the trunk's to
+// a hair's.
+fn View.girth(self, level: F64) -> F64 {
+  hair = 0.55
+  hair * (@trunk_girth / hair).pow(1.0 - level / @level)
+}
+
+// The one leaf that all the others are copies of. It's 1 long, and points up from its stalk.
+pub const leaf_shape: Html = "<path id='leaf' d='M-.015 0V-.24C-.2-.1-.42-.26-.35-.5C-.3-.72-.1-.8 0-1C.08-.8 .34-.7 .37-.48C.4-.24 .2-.12 .015-.24V0Z'/>"
+
+pub fn View.paint(self, inked: Inked) -> Html {
+  """
+    <g class='pale' fill='#4b4f4c'>
+    <g opacity='0.16' stroke='#4b4f4c' stroke-width='1.2'>{@wood(inked.pale)}</g>
+    <g opacity='0.3' fill-opacity='0.36'>{@foliage(inked.pale)}</g>
+    </g>
+    <g class='black'>
+    {@bole()}
+    <g>{@wood(inked.black)}</g>
+    <g fill-opacity='0.8'>{@foliage(inked.black)}</g>
+    </g>
+    """
+}
+
+fn View.wood(self, marks: [Mark]) -> List<Html> {
+  marks.filter_map(mark => if mark.shape is :limb(limb) { @limb(limb) } else { none })
+}
+
+fn View.foliage(self, marks: [Mark]) -> List<Html> {
+  marks.filter_map(mark => if mark.shape is :leaf(leaf) { @leaf(leaf) } else { none })
+}
+
+fn View.limb(self, limb: Limb) -> Html {
+  (from, to) = (@on_silk(limb.from), @on_silk(limb.to))
+  gnarled(from, to, limb.bow, along => {
+    @girth(limb.from_level + (limb.to_level - limb.from_level) * along)
+  })
+}
+
+// The trunk, and the roots that it stands on.
+fn View.bole(self) -> List<Html> {
+  girth = @trunk_girth
+  foot = vec2(-0.6 * girth, -0.7 * girth)
+  var parts: List<Html> = [
+    gnarled(foot, @on_silk(vec2(0.0, 0.0)), 0.09, along => girth * (1.25 - 0.25 * along)),
+  ]
+  for (x, y, bow) in [(-1.9, 0.9, -0.18), (-0.4, 1.1, -0.1), (1.7, 0.9, 0.2)] {
+    parts.push(
+      gnarled(
+        foot - vec2(0.0, 0.5 * girth),
+        foot + vec2(x, y) * girth,
+        bow,
+        along => girth * (1.0 - 0.9 * along),
+      )
+    )
+  }
+
+  parts
+}
+
+// A stroke that bows to one side, and swells at the joints, where the brush pauses.
+fn gnarled(from: Point, to: Point, bow: F64, girth_at: fn(F64) -> F64) -> Html {
+  span = to - from
+  steps = (span.length() / 5.0).to_int_clamped(2, 12)
+  spine = List.filled_by(steps + 1, step => {
+    along = F64(step) / F64(steps)
+    bend = bow * ((pi * along).sin() + 0.35 * (2.0 * pi * along).sin())
+    from + span * along + span.perpendicular() * bend
+  })
+
+  brush.stroke(spine, along => {
+    girth_at(along) * (1.0 - 0.2 * (pi * along).sin() + 0.05 * (23.0 * along + 90.0 * bow).sin())
+  })
+}
+
+// Leaves flutter, so each is turned and sized a little differently, by where it hangs.
+fn View.leaf(self, leaf: Leaf) -> Html {
+  at = @on_silk(leaf.at)
+  flutter = (97.0 * leaf.at.x + 61.0 * leaf.at.y + 13.0 * leaf.heading).sin()
+  angle = (leaf.heading + 0.6 * flutter).to_degrees()
+  size = @leaf_size * (1.0 + 0.15 * (7.0 * flutter).sin())
+  "<use href='#leaf' transform='translate({number(at.x)} {number(at.y)}) rotate({number(angle)}) scale({number(size)})'/>"
+}

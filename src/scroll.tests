@@ -1,0 +1,40 @@
+import ./rule
+import ./season { Eggs }
+
+fn svg(eggs: Eggs, text: Str = rule.standard) -> Text {
+  mulberry = tree.grow(rule.parse(text))
+  paint(mulberry, season.raise(eggs, mulberry))
+}
+
+fn scenes(picture: Str) -> List<Str> {
+  picture.split_text("<g class='scene'>").list().last_items(5).map(it => it)
+}
+
+// The strokes and leaves in a scene's group of this class, which ends on a line of its own.
+fn brushwork(scene: Str, class: Str) -> List<Text> {
+  (_, some(rest)) = scene.cut_text("<g class='{class}'") else panic("the group is missing")
+  (group, _) = rest.cut_text("\n</g>")
+  tags = group.split('<').filter(tag => tag.starts_with("path") or tag.starts_with("use"))
+  tags.map(tag => "{tag.trim()}")
+}
+
+test "in the SVG, black and pale are stroke for stroke the tree of a scroll with no eggs" {
+  text = each(rule.standard, "FLF[+F[-L]F]")
+  (picked, unpicked) = (svg(each(1, 600, 5000), text), svg(0, text))
+  expect picked.count("<g class='scene'>") == 5
+  for at, scene in scenes(picked) {
+    whole = scenes(unpicked)[at]
+    expect brushwork(whole, "pale").is_empty() and not brushwork(scene, "pale").is_empty()
+    expect (brushwork(scene, "black") + brushwork(scene, "pale")).sorted()
+      == brushwork(whole, "black").sorted()
+
+    // What's painted first is behind.
+    expect scene.cut_text("<g class='black'").0.contains("<g class='pale'")
+  }
+}
+
+test "the SVG has the living leaves in black" {
+  leaves =
+    scenes(svg(600)).map(scene => brushwork(scene, "black").count(tag => tag.starts_with("use")))
+  expect leaves == [8, 21, 48, 69, 0]
+}
