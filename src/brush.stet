@@ -8,6 +8,7 @@ import ./tree { Point }
 pub type Spot = (F64, F64)
 
 pub const black = "#1d1a17"
+pub const cinnabar = "#b2402c"
 pub const silk = "#e6d5ae"
 
 // A line that's pressed down at its start, and lifted toward its end. It takes its group's fill.

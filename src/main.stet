@@ -24,7 +24,7 @@ fn main() -> u8 {
   }
 
   mulberry = tree.grow(branching)
-  picture = scroll.paint(mulberry, season.raise(options.eggs, mulberry))
+  picture = scroll.paint(branching, mulberry, season.raise(options.eggs, mulberry))
   io.save_or_print(options.out?.path(), add => add(picture)) catch e {
     return io.report(1, "mulberry: {e}")
   }

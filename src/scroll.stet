@@ -1,9 +1,12 @@
 // Lays the scenes out along the handscroll, from left to right.
 import markup
 import vectors { vec2 }
-import ./brush { black, number, placed, silk }
+import ./brush { black, cinnabar, number, placed, silk }
+import ./calligraphy { Character }
+import ./captions { Caption }
 import ./ink
 import ./portrait { View }
+import ./rule { Rule }
 import ./season { Season }
 import ./tree { Scene, Tree, scene_count }
 
@@ -13,17 +16,20 @@ const ground = 660.0
 // A stretch of the scroll. Its (0, 0) is on the ground, at its left edge.
 data Panel { width: F64, painting: Html }
 
-pub fn paint(mulberry: Tree, year: Season) -> Text {
+pub fn paint(branching: Rule, mulberry: Tree, year: Season) -> Text {
+  var panels: List<Panel> = [title_panel(branching, year)]
+  for scene in 0..scene_count { panels.push(scene_panel(mulberry, year, scene)) }
+
   var width = 0.0, paintings = List<Html>()
-  for scene in 0..scene_count {
-    panel = scene_panel(mulberry, year, scene)
+  for panel in panels {
     paintings.push(placed(vec2(width, ground), [panel.painting]))
-    width += panel.width
+    width += panel.width.ceil()
   }
 
-  (wide, high) = (number(width.ceil()), number(height))
+  (wide, high) = (number(width), number(height))
   picture: Html = """
-    <svg xmlns='http://www.w3.org/2000/svg' width='{wide}' height='{high}' viewBox='0 0 {wide} {high}' fill='{black}'>
+    <svg xmlns='http://www.w3.org/2000/svg' width='{wide}' height='{high}' viewBox='0 0 {wide} {high}' fill='{black}'
+      font-family='Palatino, Georgia, Liberation Serif, serif'>
     <title>The Last Mulberry Leaf</title>
     <defs>{portrait.leaf_shape}</defs>
     <rect width='{wide}' height='{high}' fill='{silk}'/>
@@ -33,11 +39,56 @@ pub fn paint(mulberry: Tree, year: Season) -> Text {
   picture.xml()
 }
 
+fn title_panel(branching: Rule, year: Season) -> Panel {
+  // The longest rule has to fit too.
+  rule_size = min(17.0, 520.0 / F64(branching.text.size + 4))
+  Panel {
+    width: 470.0,
+    painting: """
+      <rect y='{number(-ground)}' width='450' height='{number(height)}' fill='#efe4c8'/>
+      {calligraphy.write(:mulberry, vec2(145.0, -550.0), 210.0)}
+      <g text-anchor='middle'>
+      <text x='250' y='-255' font-size='30'>The Last Mulberry Leaf</text>
+      <text x='250' y='-215' font-size='17' font-style='italic'>A household hatches {captions.counted(year.eggs(), "egg", "eggs")}.</text>
+      <text x='250' y='-175' font-size='{number(rule_size)}' font-family='monospace' fill-opacity='0.7'>L → {branching.text}</text>
+      </g>
+      {seal(vec2(228.0, -125.0))}
+      """,
+  }
+}
+
+fn seal(corner: tree.Point) -> Html {
+  placed(corner, [
+    """
+      <rect width='44' height='44' rx='4' fill='{cinnabar}' opacity='0.88'/>
+      <g fill='{silk}'>{calligraphy.write(:mulberry, vec2(5.0, 4.0), 34.0)}</g>
+      """,
+  ])
+}
+
 fn scene_panel(mulberry: Tree, year: Season, scene: Scene) -> Panel {
   view = View.of(mulberry, scene)
-  foot = vec2(view.left + 40.0, 0.0)
+  foot = vec2(330.0 + max(view.left, 110.0), 0.0)
   Panel {
-    width: foot.x + view.right + 40.0,
-    painting: "<g class='scene'>{placed(foot, [view.paint(ink.divide(mulberry, year, scene))])}</g>",
+    width: foot.x + max(view.right, 110.0) + 30.0,
+    painting: """
+      <g class='scene'>
+      {inscription(calligraphy.numerals[scene], captions.of_scene(year, scene))}
+      {placed(foot, [view.paint(ink.divide(mulberry, year, scene))])}</g>
+      """,
   }
+}
+
+fn inscription(character: Character, caption: Caption) -> Html {
+  var tally = List<Html>()
+  for row, words in caption.tally { tally.push("<text y='{140 + 21 * row}'>{words}</text>") }
+
+  placed(vec2(40.0, -595.0), [
+    """
+      {calligraphy.write(character, vec2(-2.0, 0.0), 48.0)}
+      <text y='82' font-size='22'>{caption.title}</text>
+      <text y='108' font-size='16' font-style='italic'>{caption.verse}</text>
+      <g font-size='15' fill='#7d3022'>{tally}</g>
+      """,
+  ])
 }

@@ -1,9 +1,9 @@
-import ./rule
 import ./season { Eggs }
 
 fn svg(eggs: Eggs, text: Str = rule.standard) -> Text {
-  mulberry = tree.grow(rule.parse(text))
-  paint(mulberry, season.raise(eggs, mulberry))
+  branching = rule.parse(text)
+  mulberry = tree.grow(branching)
+  paint(branching, mulberry, season.raise(eggs, mulberry))
 }
 
 fn scenes(picture: Str) -> List<Str> {
@@ -37,4 +37,11 @@ test "the SVG has the living leaves in black" {
   leaves =
     scenes(svg(600)).map(scene => brushwork(scene, "black").count(tag => tag.starts_with("use")))
   expect leaves == [8, 21, 48, 69, 0]
+}
+
+test "the title gives the eggs and the rule, and each scene has its own caption" {
+  picture = svg(1200, "F [+L] L")
+  expect picture.contains("A household hatches 1,200 eggs.") and picture.contains("L → F[+L]L")
+  expect scenes(picture)[0].contains("2 leaves picked, 14 left")
+  expect scenes(picture)[1].contains("6 leaves picked, 22 left, 4 never grew")
 }

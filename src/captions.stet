@@ -1,0 +1,56 @@
+// The words on the scroll.
+import ./picking
+import ./season { Season, Stage }
+import ./tree { Scene }
+
+// `tally` gives the numbers, a line at a time.
+pub data Caption { title: Text, verse: Text, tally: List<Text> }
+
+table title(scene: Scene) -> Str {
+  0 => "The hatching"
+  1 => "After the first sleep"
+  2 => "After the second sleep"
+  3 => "After the third sleep"
+  4 => "After the great sleep"
+}
+
+table usual_verse(scene: Scene) -> Str {
+  0 => "Small as ants, swept up with a feather."
+  1 => "A few leaves. Who would miss them?"
+  2 => "The basket goes out twice a day."
+  3 => "Their eating sounds like rain."
+  4 => "All are fed, and the tree is not yet bare."
+}
+
+fn verse(stage: Stage, scene: Scene) -> Str {
+  if stage.worms == 0 {
+    "The house is quiet."
+  } else if stage.picked() == 0 {
+    "They lift their heads, and nothing comes."
+  } else if stage.fed < stage.worms {
+    "The last leaf, and still they are hungry."
+  } else if not stage.fates.has(:hanging) {
+    "The last leaf is just enough."
+  } else {
+    usual_verse(scene)
+  }
+}
+
+pub fn of_scene(year: Season, scene: Scene) -> Caption {
+  stage = year.stages[scene]
+  (hanging, lost) = (picking.count(stage.fates, :hanging), picking.count(stage.fates, :lost))
+
+  var tree_line = "{counted(stage.picked(), "leaf", "leaves")} picked, {hanging.with_commas()} left"
+  if lost > 0 { tree_line.add(", {lost.with_commas()} never grew") }
+
+  var worm_line = "{counted(stage.fed, "worm", "worms")} fed"
+  if stage.fed < stage.worms {
+    worm_line.add(", {(stage.worms - stage.fed).with_commas()} starved")
+  }
+
+  Caption { title: title(scene), verse: verse(stage, scene), tally: [tree_line, worm_line] }
+}
+
+pub fn counted(count: Int, one: Str, many: Str) -> Text {
+  "{count.with_commas()} {if count == 1 { one } else { many }}"
+}
