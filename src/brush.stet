@@ -41,6 +41,11 @@ pub fn stroke(spine: [Point], width_at: fn(F64) -> F64) -> Html {
   "<path d='{outline(near_side + far_side.reversed())}'/>"
 }
 
+// A flat wash of color inside a curve.
+pub fn wash(spots: [Spot], color: Str) -> Html {
+  "<path fill='{color}' d='{outline(curve(spots))}'/>"
+}
+
 // Moves a drawing's (0, 0) to `at`.
 pub fn placed(at: Point, parts: [Html], scale: F64 = 1.0) -> Html {
   "<g transform='translate({number(at.x)} {number(at.y)}) scale({number(scale)})'>{parts}</g>\n"

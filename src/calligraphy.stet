@@ -9,7 +9,7 @@ pub const numerals: [Character; scene_count] = [:one, :two, :three, :four, :five
 
 // `corner` is the top left of the square that the character fills.
 pub fn write(character: Character, corner: Point, size: F64) -> Html {
-  placed(corner, strokes(character).map(spots => line(spots, 8.0)), size / 100.0)
+  placed(corner, strokes(character).map(spots => line(spots, 7.0)), size / 100.0)
 }
 
 // The strokes in the order that they're written, in a square that's 100 wide.

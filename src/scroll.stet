@@ -5,6 +5,7 @@ import ./brush { black, cinnabar, number, placed, silk }
 import ./calligraphy { Character }
 import ./captions { Caption }
 import ./ink
+import ./landscape
 import ./portrait { View }
 import ./rule { Rule }
 import ./season { Season }
@@ -31,9 +32,10 @@ pub fn paint(branching: Rule, mulberry: Tree, year: Season) -> Text {
     <svg xmlns='http://www.w3.org/2000/svg' width='{wide}' height='{high}' viewBox='0 0 {wide} {high}' fill='{black}'
       font-family='Palatino, Georgia, Liberation Serif, serif'>
     <title>The Last Mulberry Leaf</title>
-    <defs>{portrait.leaf_shape}</defs>
+    <defs>{portrait.leaf_shape}{landscape.paints}</defs>
     <rect width='{wide}' height='{high}' fill='{silk}'/>
-    {paintings}</svg>
+    {placed(vec2(0.0, ground), landscape.country(panels[0].width - 20.0, width))}
+    {paintings}{landscape.mount(width, height)}</svg>
 
     """
   picture.xml()

@@ -1,3 +1,4 @@
+import xml
 import ./season { Eggs }
 
 fn svg(eggs: Eggs, text: Str = rule.standard) -> Text {
@@ -45,3 +46,5 @@ test "the title gives the eggs and the rule, and each scene has its own caption"
   expect scenes(picture)[0].contains("2 leaves picked, 14 left")
   expect scenes(picture)[1].contains("6 leaves picked, 22 left, 4 never grew")
 }
+
+test "the scroll is well-formed XML" { expect not xml.read_all(svg(600), xml.Limits {}).is_empty() }
