@@ -9,6 +9,10 @@ pub type Spot = (F64, F64)
 
 pub const black = "#1d1a17"
 pub const cinnabar = "#b2402c"
+pub const leaf_green = "#5c7a48"
+pub const straw = "#d6b671"
+pub const timber = "#8d6a43"
+pub const white = "#fbf6e6"
 pub const silk = "#e6d5ae"
 
 // A line that's pressed down at its start, and lifted toward its end. It takes its group's fill.
@@ -44,6 +48,17 @@ pub fn stroke(spine: [Point], width_at: fn(F64) -> F64) -> Html {
 // A flat wash of color inside a curve.
 pub fn wash(spots: [Spot], color: Str) -> Html {
   "<path fill='{color}' d='{outline(curve(spots))}'/>"
+}
+
+// A wash with a line around it.
+pub fn outlined(spots: [Spot], color: Str) -> Html {
+  "<path fill='{color}' stroke='{black}' stroke-width='.6' stroke-linejoin='round' d='{outline(curve(spots))}'/>"
+}
+
+// A colored stroke with a line around it, such as a sleeve or a post.
+pub fn band(spots: [Spot], from_width: F64, to_width: F64, color: Str) -> Html {
+  body = stroke(curve(spots), along => from_width + (to_width - from_width) * along)
+  "<g fill='{color}' stroke='{black}' stroke-width='.55' stroke-linejoin='round'>{body}</g>"
 }
 
 // Moves a drawing's (0, 0) to `at`.

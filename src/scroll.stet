@@ -4,6 +4,7 @@ import vectors { vec2 }
 import ./brush { black, cinnabar, number, placed, silk }
 import ./calligraphy { Character }
 import ./captions { Caption }
+import ./house
 import ./ink
 import ./landscape
 import ./portrait { View }
@@ -70,12 +71,13 @@ fn seal(corner: tree.Point) -> Html {
 
 fn scene_panel(mulberry: Tree, year: Season, scene: Scene) -> Panel {
   view = View.of(mulberry, scene)
-  foot = vec2(330.0 + max(view.left, 110.0), 0.0)
+  foot = vec2(330.0 + max(view.left, 160.0), 0.0)
   Panel {
     width: foot.x + max(view.right, 110.0) + 30.0,
     painting: """
       <g class='scene'>
       {inscription(calligraphy.numerals[scene], captions.of_scene(year, scene))}
+      {placed(vec2(40.0, 0.0), house.paint(year, scene))}
       {placed(foot, [view.paint(ink.divide(mulberry, year, scene))])}</g>
       """,
   }

@@ -1,0 +1,22 @@
+import ./rule
+
+// The trays in the house, and how many of them have worms.
+fn trays(eggs: season.Eggs, scene: Scene) -> (Int, Int) {
+  painting = Html.join(paint(season.raise(eggs, tree.grow(rule.parse(rule.standard))), scene))
+  (painting.text().count("class='tray'"), painting.text().count("class='worms'"))
+}
+
+test "the trays multiply from stage to stage, until the house is full" {
+  expect [0, 1, 2, 3, 4].map(scene => trays(300, scene).0) == [1, 2, 4, 10, 33]
+}
+
+test "by the last scene, a hundred worms are stacked to the rafters" {
+  expect tray_place(tray_count(100, 4) - 2, 4) == (0, shelves - 1)
+}
+
+test "the trays of starved worms are empty" {
+  expect trays(300, 4) == (33, 33)
+  expect trays(600, 4) == (33, 19)
+  expect trays(Int.max_value(), 4) == (33, 0)
+  expect trays(0, 4) == (0, 0)
+}
