@@ -36,7 +36,7 @@ pub fn paint(year: Season, scene: Scene) -> List<Html> {
 
     // The same share of the trays is empty as of the worms that have starved.
     is_alive = i128(index) * year.eggs() < i128(trays) * year.stages[scene].fed
-    at = vec2(58.0 + 57.0 * F64(rack), floor - 12.0 - 12.4 * F64(shelf))
+    at = vec2(172.0 - 57.0 * F64(rack), floor - 12.0 - 12.4 * F64(shelf))
     parts.push(placed(at, [if is_alive { full_tray(scene, index) } else { tray() }]))
   }
 

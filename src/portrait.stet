@@ -57,6 +57,13 @@ fn bounds(crown: Crown) -> (Point, Point) {
 
 pub fn View.on_silk(self, point: Point) -> Point { vec2(point.x, -(point.y + @trunk)) * @scale }
 
+// A place to sit, halfway along the highest limb among these marks.
+pub fn View.highest_bough(self, marks: [Mark]) -> Point {
+  limbs = marks.filter_map(mark => if mark.shape is :limb(limb) { limb } else { none })
+  highest = limbs.max_by(limb => limb.to.y) else panic("the sapling's wood always lives")
+  @on_silk(highest.from.mix(highest.to, 0.5))
+}
+
 // The thickness of wood at a level. It falls by the same ratio with each shoot, from the trunk's to
 // a hair's.
 fn View.girth(self, level: F64) -> F64 {

@@ -21,3 +21,14 @@ test "any rule's tree stays in its scene, and above the ground" (steps: List<Ste
 test "so does a tree that weeps, sprawls or has all its leaves at the base" {
   expect_to_fit(tree.grow(rule.parse(each("+++++++F[+L]L", "[++++FL][----FL]", "LLLLF"))))
 }
+
+test "the highest bough is on the highest limb, whatever hangs above it" {
+  view = View.of(tree.grow(rule.parse(rule.standard)), 4)
+  limbs = [1.0, 5.0, 2.0].map(height => {
+    Limb { from: vec2(0.0, 0.0), to: vec2(0.0, height), from_level: 0.0, to_level: 1.0, bow: 0.0 }
+  })
+
+  wood = limbs.map(limb => Mark { shape: :limb(limb), source: none })
+  leaf = Mark { shape: :leaf(Leaf { at: vec2(0.0, 9.0), heading: 0.0 }), source: none }
+  expect view.highest_bough(wood + [leaf]) == view.on_silk(vec2(0.0, 2.5))
+}

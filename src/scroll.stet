@@ -5,6 +5,7 @@ import ./brush { black, cinnabar, number, placed, silk }
 import ./calligraphy { Character }
 import ./captions { Caption }
 import ./house
+import ./household { Yard }
 import ./ink
 import ./landscape
 import ./portrait { View }
@@ -72,13 +73,22 @@ fn seal(corner: tree.Point) -> Html {
 fn scene_panel(mulberry: Tree, year: Season, scene: Scene) -> Panel {
   view = View.of(mulberry, scene)
   foot = vec2(330.0 + max(view.left, 160.0), 0.0)
+  inked = ink.divide(mulberry, year, scene)
+  yard = Yard {
+    house: 40.0,
+    tree: foot.x,
+    fork: view.trunk * view.scale,
+    bough: foot + view.highest_bough(inked.black),
+  }
+
   Panel {
     width: foot.x + max(view.right, 110.0) + 30.0,
     painting: """
       <g class='scene'>
       {inscription(calligraphy.numerals[scene], captions.of_scene(year, scene))}
-      {placed(vec2(40.0, 0.0), house.paint(year, scene))}
-      {placed(foot, [view.paint(ink.divide(mulberry, year, scene))])}</g>
+      {placed(vec2(yard.house, 0.0), house.paint(year, scene))}
+      {placed(foot, [view.paint(inked)])}
+      {household.paint(year.stages[scene], scene, yard)}</g>
       """,
   }
 }

@@ -48,3 +48,9 @@ test "the title gives the eggs and the rule, and each scene has its own caption"
 }
 
 test "the scroll is well-formed XML" { expect not xml.read_all(svg(600), xml.Limits {}).is_empty() }
+
+test "the child holds the last leaf just if the tree is stripped in the last scene" {
+  (eggs, count) = each((300, 0), (600, 1), (2000, 0))
+  last = scenes(svg(eggs))[4]
+  expect last.count("class='child'") == 1 and last.count("class='last-leaf'") == count
+}
