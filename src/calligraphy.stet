@@ -3,7 +3,7 @@ import markup
 import ./brush { Spot, line, placed }
 import ./tree { Point, scene_count }
 
-pub type Character = one | two | three | four | five | mulberry
+pub type Character = one | two | three | four | five | mulberry | silk | coat | pawn
 
 pub const numerals: [Character; scene_count] = [:one, :two, :three, :four, :five]
 
@@ -48,5 +48,41 @@ fn strokes(character: Character) -> List<List<Spot>> {
       [(47, 68), (32, 85), (7, 96)],
       [(53, 68), (71, 85), (96, 94)],
     ]
+    :silk => silk_radical(0.0) + silk_radical(48.0)
+    :coat => [
+      [(44, 4), (55, 16)],
+      [(12, 30), (50, 26), (88, 25)],
+      [(50, 28), (33, 53), (6, 72)],
+      [(35, 52), (35, 75), (33, 95)],
+      [(33, 95), (54, 82)],
+      [(80, 41), (61, 57)],
+      [(47, 42), (68, 71), (96, 89)],
+    ]
+    :pawn => [
+      [(22, 24), (25, 68)],
+      [(23, 25), (79, 22)],
+      [(79, 22), (76, 68)],
+      [(41, 5), (42, 68)],
+      [(59, 3), (59, 68)],
+      [(25, 46), (76, 44)],
+      [(4, 71), (50, 68), (96, 69)],
+      [(38, 78), (16, 96)],
+      [(62, 77), (84, 95)],
+    ]
   }
+}
+
+// Silk is this twisted thread, written twice.
+fn silk_radical(left: F64) -> List<List<Spot>> {
+  thread: List<List<Spot>> = [
+    [(28, 6), (10, 31)],
+    [(10, 31), (27, 34)],
+    [(41, 19), (9, 57)],
+    [(9, 57), (43, 52)],
+    [(39, 43), (47, 59)],
+    [(27, 57), (27, 97)],
+    [(15, 69), (6, 87)],
+    [(37, 68), (46, 84)],
+  ]
+  thread.map(spots => spots.map(((x, y)) => (left + x, y)))
 }

@@ -51,6 +51,26 @@ pub fn of_scene(year: Season, scene: Scene) -> Caption {
   Caption { title: title(scene), verse: verse(stage, scene), tally: [tree_line, worm_line] }
 }
 
+pub fn of_ending(year: Season) -> Caption {
+  tally: List<Text> = [
+    "{counted(year.cocoons(), "cocoon", "cocoons")} from {counted(year.eggs(), "egg", "eggs")}",
+    "{year.debt().with_commas()} owed for the eggs",
+  ]
+
+  match year.ending() {
+    :cocoons => Caption {
+      title: "The spinning",
+      verse: "The debt is paid, and the coats stay in the chest.",
+      tally,
+    }
+    :pawned_coats => Caption {
+      title: "The road to the pawnshop",
+      verse: "The silk has failed. Winter is a long way off, they say.",
+      tally,
+    }
+  }
+}
+
 pub fn counted(count: Int, one: Str, many: Str) -> Text {
   "{count.with_commas()} {if count == 1 { one } else { many }}"
 }

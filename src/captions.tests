@@ -25,3 +25,9 @@ test "a tree with one leaf is just enough for a thousand hatchlings" {
   year = season.raise(1000, tree.grow(rule.parse("FL")))
   expect of_scene(year, 0).verse == "The last leaf is just enough."
 }
+
+test "the ending sets the cocoons against the debt" {
+  caption = of_ending(standard_season(601))
+  expect caption.title == "The road to the pawnshop"
+  expect caption.tally == ["268 cocoons from 601 eggs", "301 owed for the eggs"]
+}

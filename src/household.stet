@@ -15,7 +15,7 @@ fn Yard.ladder_top(self) -> Point { vec2(@tree - 62.0, -(@fork + 20.0).clamp(60.
 
 pub const walking = Pose { hip: (0, -29), neck: (2.5, -50), near_foot: (-9, 0), far_foot: (8, 0) }
 pub const grieving = Pose { neck: (4, -50), near_hand: (9.5, -52), far_hand: (8, -33), gaze: 28.0 }
-pub const looking_up = Pose { neck: (-1, -51), gaze: -32.0 }
+const looking_up = Pose { neck: (-1, -51), gaze: -32.0 }
 
 pub const sitting = Pose {
   hip: (0, -5),
@@ -155,10 +155,10 @@ fn child_aloft(stage: Stage, yard: Yard) -> List<Html> {
   ]
 }
 
-// A walker with a hand on the pole that `yoke` draws.
+// A walker with a hand on a shoulder pole.
 pub const carrying = Pose { ..walking, near_hand: (16, -49), far_hand: (-9, -31), gaze: 10.0 }
 
-pub fn yoke() -> List<Html> { [band([(-33, -47), (1, -50.5), (35, -48)], 1.6, 1.6, straw)] }
+fn yoke() -> List<Html> { [band([(-33, -47), (1, -50.5), (35, -48)], 1.6, 1.6, straw)] }
 
 fn cords(x: F64) -> Html {
   line([(x - 8.0, -23), (x, -48), (x, -48), (x + 8.0, -23)], 0.6)
@@ -203,7 +203,7 @@ fn heap() -> Html {
   "<g fill='{leaf_green}'>{leaves}</g>"
 }
 
-fn hen(at: Point) -> Html {
+pub fn hen(at: Point) -> Html {
   placed(at, [
     line([(-1, -5), (-2, 0), (-4, 0)], 0.7),
     line([(2, -5), (2, 0), (0, 0)], 0.7),

@@ -4,6 +4,7 @@ import vectors { vec2 }
 import ./brush { black, cinnabar, number, placed, silk }
 import ./calligraphy { Character }
 import ./captions { Caption }
+import ./endings
 import ./house
 import ./household { Yard }
 import ./ink
@@ -22,6 +23,7 @@ data Panel { width: F64, painting: Html }
 pub fn paint(branching: Rule, mulberry: Tree, year: Season) -> Text {
   var panels: List<Panel> = [title_panel(branching, year)]
   for scene in 0..scene_count { panels.push(scene_panel(mulberry, year, scene)) }
+  panels.push(ending_panel(year))
 
   var width = 0.0, paintings = List<Html>()
   for panel in panels {
@@ -89,6 +91,22 @@ fn scene_panel(mulberry: Tree, year: Season, scene: Scene) -> Panel {
       {placed(vec2(yard.house, 0.0), house.paint(year, scene))}
       {placed(foot, [view.paint(inked)])}
       {household.paint(year.stages[scene], scene, yard)}</g>
+      """,
+  }
+}
+
+fn ending_panel(year: Season) -> Panel {
+  (character, tableau) = match year.ending() {
+    :cocoons => (Character.silk, endings.harvest(year.cocoons()))
+    :pawned_coats => (Character.coat, endings.pawning())
+  }
+
+  Panel {
+    width: tableau.width,
+    painting: """
+      <g class='ending'>
+      {inscription(character, captions.of_ending(year))}
+      {tableau.parts}{seal(vec2(40.0, -410.0))}</g>
       """,
   }
 }

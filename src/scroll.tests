@@ -47,10 +47,18 @@ test "the title gives the eggs and the rule, and each scene has its own caption"
   expect scenes(picture)[1].contains("6 leaves picked, 22 left, 4 never grew")
 }
 
-test "the scroll is well-formed XML" { expect not xml.read_all(svg(600), xml.Limits {}).is_empty() }
+test "the scroll is well-formed XML" {
+  expect not xml.read_all(svg(each(0, 600, 700)), xml.Limits {}).is_empty()
+}
 
 test "the child holds the last leaf just if the tree is stripped in the last scene" {
   (eggs, count) = each((300, 0), (600, 1), (2000, 0))
-  last = scenes(svg(eggs))[4]
+  (last, _) = scenes(svg(eggs))[4].cut_text("<g class='ending'>")
   expect last.count("class='child'") == 1 and last.count("class='last-leaf'") == count
+}
+
+test "the scroll ends in every cocoon that was spun, or else in three coats" {
+  (eggs, cocoons, coats) = each((1, 1, 0), (240, 240, 0), (600, 331, 0), (601, 0, 3), (0, 0, 3))
+  picture = svg(eggs)
+  expect (picture.count("class='cocoon'"), picture.count("class='coat'")) == (cocoons, coats)
 }
