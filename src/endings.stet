@@ -102,7 +102,7 @@ pub fn pawning() -> Tableau {
     placed(vec2(440.0, -400.0), geese()),
   ])
 
-  Tableau { width: 790.0, parts }
+  Tableau { width: 825.0, parts }
 }
 
 // A quilted winter coat, hung by its sleeves from (0, 0).

@@ -132,17 +132,17 @@ fn empty_handed(yard: Yard) -> List<Html> {
 
 // The ladder is too short now. If the tree was stripped at this stage, the child has its last leaf.
 fn child_aloft(stage: Stage, yard: Yard) -> List<Html> {
-  perched = Pose {
-    hip: (0, -3),
-    neck: (4, -24),
-    near_hand: (20, -36),
-    far_hand: (-5, -2),
-    near_foot: (4, 20),
-    far_foot: (12, 16),
+  clinging = Pose {
+    hip: (-14, 2),
+    neck: (-12, -19),
+    near_hand: (4, -33),
+    far_hand: (1, -12),
+    near_foot: (-5, 21),
+    far_foot: (-3, 13),
     gaze: -22.0,
   }
 
-  leaf: Html = "<use class='last-leaf' href='#leaf' fill='{leaf_green}' transform='translate(20 -35) rotate(22) scale(25)'/>"
+  leaf: Html = "<use class='last-leaf' href='#leaf' fill='{leaf_green}' transform='translate(4 -32) rotate(22) scale(25)'/>"
   has_last_leaf = stage.picked() > 0 and not stage.fates.has(:hanging)
   top = yard.ladder_top()
   [
@@ -151,7 +151,7 @@ fn child_aloft(stage: Stage, yard: Yard) -> List<Html> {
     figures.paint(:mother, vec2(yard.tree + 52.0, 12.0), :left, reaching),
     basket((yard.tree + 84.0, 16), stage.picked() > 0),
     basket((yard.tree - 112.0, 14), stage.fates.has(:hanging)),
-    figures.paint(:child, yard.bough, :right, perched, if has_last_leaf { [leaf] } else { [] }),
+    figures.paint(:child, yard.bough, :right, clinging, if has_last_leaf { [leaf] } else { [] }),
   ]
 }
 

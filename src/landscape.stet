@@ -28,7 +28,7 @@ pub fn country(from: F64, to: F64) -> List<Html> {
   x = from + 40.0
   while x < to - 90.0 {
     growth = if rng.chance(0.13) { rock(edit rng) } else { grass(edit rng) }
-    parts.push(placed(vec2(x, 22.0 + 42.0 * rng.float()), growth))
+    parts.push(placed(vec2(x, 36.0 + 32.0 * rng.float()), growth))
     x += 25.0 + 70.0 * rng.float()
   }
 

@@ -11,12 +11,16 @@ const max_width = 860.0
 
 // The old wood lengthens too, so the whole tree is drawn larger in each scene.
 const stature: [F64; scene_count] = [0.62, 0.7, 0.78, 0.88, 1.0]
-const trunk_girths: [F64; scene_count] = [6.5, 8.5, 11.0, 13.5, 16.0]
+const trunk_girths: [F64; scene_count] = [6.5, 8.5, 11.0, 13.5, 17.0]
+
+// The twigs get finer as they multiply, so that the few old boughs stand out at the end.
+const twig_girths: [F64; scene_count] = [1.0, 0.8, 0.55, 0.4, 0.27]
 
 // Where the tree falls on the silk. It depends only on the unpicked tree. `left` and `right` are
 // how far the crown spreads from the trunk.
 pub data View {
   trunk_girth: F64,
+  twig_girth: F64,
   scale: F64,
   trunk: F64,
   level: F64,
@@ -36,6 +40,7 @@ pub fn View.of(mulberry: Tree, scene: Scene) -> View {
   leaf_size = min(30.0, 31.0 / F64(crown.leaves.size).pow(0.09))
   View {
     trunk_girth: trunk_girths[scene],
+    twig_girth: twig_girths[scene],
     scale,
     trunk,
     level: F64(crown.level),
@@ -57,18 +62,20 @@ fn bounds(crown: Crown) -> (Point, Point) {
 
 pub fn View.on_silk(self, point: Point) -> Point { vec2(point.x, -(point.y + @trunk)) * @scale }
 
-// A place to sit, halfway along the highest limb among these marks.
+// A place to cling, near the top of the highest limb among these marks.
 pub fn View.highest_bough(self, marks: [Mark]) -> Point {
   limbs = marks.filter_map(mark => if mark.shape is :limb(limb) { limb } else { none })
-  highest = limbs.max_by(limb => limb.to.y) else panic("the sapling's wood always lives")
-  @on_silk(highest.from.mix(highest.to, 0.5))
+  highest =
+    limbs.max_by(limb => max(limb.from.y, limb.to.y)) else panic("the sapling's wood always lives")
+  (from, to) = (@on_silk(highest.from), @on_silk(highest.to))
+  (top, bottom) = if to.y < from.y { (to, from) } else { (from, to) }
+  top + (bottom - top).normalize_or_zero() * min(20.0, (bottom - top).length() / 2.0)
 }
 
 // The thickness of wood at a level. It falls by the same ratio with each shoot, from the trunk's to
-// a hair's.
+// a twig's.
 fn View.girth(self, level: F64) -> F64 {
-  hair = 0.55
-  hair * (@trunk_girth / hair).pow(1.0 - level / @level)
+  @twig_girth * (@trunk_girth / @twig_girth).pow(1.0 - level / @level)
 }
 
 // The one leaf that all the others are copies of. It's 1 long, and points up from its stalk.
@@ -139,10 +146,11 @@ fn gnarled(from: Point, to: Point, bow: F64, girth_at: fn(F64) -> F64) -> Html {
   })
 }
 
-// Leaves flutter, so each is turned and sized a little differently, by where it hangs.
+// Leaves flutter, so each is turned and sized a little differently, by where it hangs. Two on one
+// tip turn together, so that neither hides the other.
 fn View.leaf(self, leaf: Leaf) -> Html {
   at = @on_silk(leaf.at)
-  flutter = (97.0 * leaf.at.x + 61.0 * leaf.at.y + 13.0 * leaf.heading).sin()
+  flutter = (97.0 * leaf.at.x + 61.0 * leaf.at.y).sin()
   angle = (leaf.heading + 0.6 * flutter).to_degrees()
   size = @leaf_size * (1.0 + 0.15 * (7.0 * flutter).sin())
   "<use href='#leaf' transform='translate({number(at.x)} {number(at.y)}) rotate({number(angle)}) scale({number(size)})'/>"

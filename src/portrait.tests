@@ -30,5 +30,5 @@ test "the highest bough is on the highest limb, whatever hangs above it" {
 
   wood = limbs.map(limb => Mark { shape: :limb(limb), source: none })
   leaf = Mark { shape: :leaf(Leaf { at: vec2(0.0, 9.0), heading: 0.0 }), source: none }
-  expect view.highest_bough(wood + [leaf]) == view.on_silk(vec2(0.0, 2.5))
+  expect view.highest_bough(wood + [leaf]) == view.on_silk(vec2(0.0, 5.0)) + vec2(0.0, 20.0)
 }

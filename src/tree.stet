@@ -33,6 +33,9 @@ pub data Crown { wood: List<Mark>, leaves: List<Leaf>, level: Int }
 pub type Tree { pub readonly leaf_count: LeafCount, pub readonly crowns: List<Crown> }
   claim @crowns.size == scene_count
 
+// Chosen by eye, for a standard tree that spreads wide and hides no leaf of the sapling.
+const seed = 30
+
 const turn = 0.42
 const shortening = 0.9
 
@@ -67,7 +70,7 @@ fn sprout(crown: Crown, branching: Rule, scene: Scene?) -> Crown {
   var next = Crown { wood: copy crown.wood, leaves: [], level: crown.level + 1 }
   steps_to_tip = F64(longest_run(branching.steps))
   for index, leaf in crown.leaves {
-    var rng = random.stream(crown.level, index)
+    var rng = random.stream(seed + crown.level, index)
     shoot = Shoot {
       source: scene.map(shown => LeafId { scene: shown, index }),
       step_length: shortening.powi(crown.level) / steps_to_tip,
