@@ -65,7 +65,11 @@ pub fn of_ending(year: Season) -> Caption {
     }
     :pawned_coats => Caption {
       title: "The road to the pawnshop",
-      verse: "The silk has failed. Winter is a long way off, they say.",
+      verse: if year.eggs() == 0 {
+        "No eggs, no silk, and rice must still be bought."
+      } else {
+        "The silk has failed. Winter is a long way off, they say."
+      },
       tally,
     }
   }

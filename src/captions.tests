@@ -31,3 +31,5 @@ test "the ending sets the cocoons against the debt" {
   expect caption.title == "The road to the pawnshop"
   expect caption.tally == ["268 cocoons from 601 eggs", "301 owed for the eggs"]
 }
+
+expect of_ending(standard_season(0)).verse.starts_with("No eggs, no silk")

@@ -150,7 +150,7 @@ fn child_aloft(stage: Stage, yard: Yard) -> List<Html> {
     figures.paint(:father, top, :right, looking_up),
     figures.paint(:mother, vec2(yard.tree + 52.0, 12.0), :left, reaching),
     basket((yard.tree + 84.0, 16), stage.picked() > 0),
-    basket((yard.tree - 112.0, 14), stage.fates.has(:hanging)),
+    basket((yard.tree - 112.0, 14), stage.picked() > 0 and stage.fates.has(:hanging)),
     figures.paint(:child, yard.bough, :right, clinging, if has_last_leaf { [leaf] } else { [] }),
   ]
 }

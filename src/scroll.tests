@@ -62,3 +62,8 @@ test "the scroll ends in every cocoon that was spun, or else in three coats" {
   picture = svg(eggs)
   expect (picture.count("class='cocoon'"), picture.count("class='coat'")) == (cocoons, coats)
 }
+
+test "no green leaf is in a basket or a tray, in a scene where none was picked" {
+  (eggs, first_unpicked) = each((0, 0), (1000, 4), (5000, 2))
+  for scene in scenes(svg(eggs))[first_unpicked..] { expect not scene.contains(brush.leaf_green) }
+}
