@@ -8,7 +8,7 @@ import ./tree
 
 // Paints an SVG handscroll of a mulberry that's picked to feed silkworms.
 data Options {
-  eggs: season.Eggs,           // how many eggs the household hatches: try 300, 600 and 700
+  eggs: season.Eggs,           // how many eggs the household hatches: try 300, 600 and 800
   rule: Text = rule.standard,  // the shoot that a leaf becomes: F wood, L leaf, + - turn, [ ] fork
   out: cli.File?,              // where to save the scroll, in place of printing it
 }

@@ -37,7 +37,7 @@ pub fn View.of(mulberry: Tree, scene: Scene) -> View {
 
   crown = mulberry.crowns[scene]
   (leftmost, rightmost) = bounds(crown)
-  leaf_size = min(30.0, 31.0 / F64(crown.leaves.size).pow(0.09))
+  leaf_size = min(30.0, 34.0 / F64(crown.leaves.size).pow(0.09))
   View {
     trunk_girth: trunk_girths[scene],
     twig_girth: twig_girths[scene],
@@ -78,8 +78,8 @@ fn View.girth(self, level: F64) -> F64 {
   @twig_girth * (@trunk_girth / @twig_girth).pow(1.0 - level / @level)
 }
 
-// The one leaf that all the others are copies of. It's 1 long, and points up from its stalk.
-pub const leaf_shape: Html = "<path id='leaf' d='M-.015 0V-.24C-.2-.1-.42-.26-.35-.5C-.3-.72-.1-.8 0-1C.08-.8 .34-.7 .37-.48C.4-.24 .2-.12 .015-.24V0Z'/>"
+// The one leaf that all the others are copies of. It's about 1 long, and points up from its stalk.
+pub const leaf_shape: Html = "<path id='leaf' d='M-.015 0V-.4C-.17-.3-.34-.42-.29-.62C-.25-.8-.08-.92 0-1.15C.06-.92 .28-.8 .3-.6C.33-.4 .17-.32 .015-.4V0Z'/>"
 
 pub fn View.paint(self, inked: Inked) -> Html {
   """
@@ -152,6 +152,6 @@ fn View.leaf(self, leaf: Leaf) -> Html {
   at = @on_silk(leaf.at)
   flutter = (97.0 * leaf.at.x + 61.0 * leaf.at.y).sin()
   angle = (leaf.heading + 0.6 * flutter).to_degrees()
-  size = @leaf_size * (1.0 + 0.15 * (7.0 * flutter).sin())
+  size = @leaf_size * (1.0 + 0.22 * (7.0 * flutter + 2.5 * leaf.heading).sin())
   "<use href='#leaf' transform='translate({number(at.x)} {number(at.y)}) rotate({number(angle)}) scale({number(size)})'/>"
 }
