@@ -1,5 +1,6 @@
 import xml
 import ./season { Eggs }
+import ./spelling { spell }
 
 fn svg(eggs: Eggs, text: Str = rule.standard) -> Text {
   branching = rule.parse(text)
@@ -66,4 +67,14 @@ test "the scroll ends in every cocoon that was spun, or else in three coats" {
 test "no green leaf is in a basket or a tray, in a scene where none was picked" {
   (eggs, first_unpicked) = each((0, 0), (1000, 4), (5000, 2))
   for scene in scenes(svg(eggs))[first_unpicked..] { expect not scene.contains(brush.leaf_green) }
+}
+
+test "any rule and any number of eggs make a whole scroll, with one ending" (
+  steps: List<rule.Step>,
+  eggs: Eggs,
+) {
+  set_time_limit(120s)
+  picture = svg(eggs, "F{spell(steps)}L") catch :too_long | :too_many_leaves { return }
+  expect picture.count("<g class='scene'>") == 5 and picture.ends_with("</svg>\n")
+  expect picture.contains("class='cocoon'") != picture.contains("class='coat'")
 }
