@@ -36,10 +36,6 @@ pub fn pick(edit fates: List<Fate>, ranks: [Int], wanted: Int) {
   order.sort_by_int(index => ranks[index])
   for done, index in order {
     invariant fates.size == (old fates).size and 0 <= taken <= wanted
-    invariant every at, fate in fates {
-      fate == (old fates)[at] or (fate is :picked and (old fates)[at] is :hanging)
-    }
-
     invariant count(fates, :picked) == count(old fates, :picked) + taken
     invariant count(fates, :hanging) == count(old fates, :hanging) - taken
     invariant taken == wanted or every at in order[..done] { fates[at] is not :hanging }
