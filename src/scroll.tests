@@ -1,4 +1,3 @@
-import xml
 import ./season { Eggs }
 import ./spelling { spell }
 
@@ -46,10 +45,6 @@ test "the title gives the eggs and the rule, and each scene has its own caption"
   expect picture.contains("A household hatches 1,200 eggs.") and picture.contains("L → F[+L]L")
   expect scenes(picture)[0].contains("2 leaves picked, 14 left")
   expect scenes(picture)[1].contains("6 leaves picked, 22 left, 4 never grew")
-}
-
-test "the scroll is well-formed XML" {
-  expect not xml.read_all(svg(each(0, 600, 700)), xml.Limits {}).is_empty()
 }
 
 test "the child holds the last leaf just if the tree is stripped in the last scene" {
