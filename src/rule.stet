@@ -17,6 +17,30 @@ pub type Rule {
   pub readonly steps: List<Step>,
   pub readonly leaf_count: LeafCount,
 }
+  // The scroll's title shows `text`, the tree follows `steps`, and the season counts by
+  // `leaf_count`.
+  claim spelled(@steps) == @text.bytes
+  claim @leaf_count == leaves_in(@steps)
+  claim @leaf_count == @text.bytes.count(symbol => symbol == 'L')
+
+// This counts those inside the forks too.
+pub spec fn leaves_in(steps: [Step]) -> Int {
+  steps.sum(step => match step {
+    :leaf => 1
+    :fork(inner) => leaves_in(inner)
+    :wood | :left | :right => 0
+  })
+}
+
+spec fn spelled(steps: [Step]) -> [u8] {
+  steps.flat_map(step => match step {
+    :wood => ['F']
+    :leaf => ['L']
+    :left => ['+']
+    :right => ['-']
+    :fork(inner) => ['['] + spelled(inner) + [']']
+  })
+}
 
 pub table Problem | message: LogLine {
   unknown_symbol  | "a rule is made of F, L, +, -, [ and ]"
@@ -30,9 +54,15 @@ pub table Problem | message: LogLine {
 
 // Spaces mean nothing, and are dropped.
 pub fn parse(written: Str) -> Rule {
+  claim if succeeds { result.text == written.replace(" ", "") }
+
   text = written.replace(" ", "")
   var steps = List<Step>(), outer = List<List<Step>>()
   for at, symbol in text.bytes {
+    invariant outer.flat_map(before => spelled(before) + ['[']) + spelled(steps) == text.bytes[..at]
+    invariant outer.sum(before => leaves_in(before)) + leaves_in(steps)
+      == text.bytes[..at].count(each => each == 'L')
+
     if at == max_symbols { fail Problem.too_long }
     match symbol {
       'F' => steps.push(:wood)
@@ -53,6 +83,7 @@ pub fn parse(written: Str) -> Rule {
   if not text.has('F') { fail Problem.no_wood }
   if not text.has('L') { fail Problem.no_leaves }
 
-  leaf_count = LeafCount.of(text.count("L")) else fail Problem.too_many_leaves
+  leaf_count =
+    LeafCount.of(text.bytes.count(symbol => symbol == 'L')) else fail Problem.too_many_leaves
   Rule { text, steps, leaf_count }
 }
