@@ -13,6 +13,15 @@ pub const appetites: [Int; scene_count] = [1, 5, 25, 125, 625]
 // Hunger grows faster than any tree.
 claim every scene in 1..scene_count { appetites[scene] > rule.max_leaves * appetites[scene - 1] }
 
+// The same, counted on the tree itself: even unpicked, it has fewer leaves for each bite that's
+// wanted than it had in the scene before.
+pub proof fn hunger_outgrows(mulberry: Tree, scene: Scene) {
+  require scene > 0
+
+  claim appetites[scene] * mulberry.crowns[scene - 1].leaves.size
+    > appetites[scene - 1] * mulberry.crowns[scene].leaves.size
+}
+
 // `worms` began the stage, and `fed` of them ate their fill. The others starved. `fates` is the
 // tree after the picking, leaf by leaf.
 pub data Stage { worms: Int, fed: Int, fates: List<Fate> }

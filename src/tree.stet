@@ -4,7 +4,7 @@
 // The crown starts at (0, 0), y points up, and the first shoot is 1 long.
 import random
 import vectors { Vec2, vec2 }
-import ./rule { LeafCount, Rule, Step }
+import ./rule { LeafCount, Rule, Step, leaves_in }
 
 pub const scene_count = 5
 
@@ -32,6 +32,10 @@ pub data Crown { wood: List<Mark>, leaves: List<Leaf>, level: Int }
 
 pub type Tree { pub readonly leaf_count: LeafCount, pub readonly crowns: List<Crown> }
   claim @crowns.size == scene_count
+  claim every crown in @crowns { crown.leaves.size > 0 }
+  claim every scene in 1..scene_count {
+    @crowns[scene].leaves.size == @crowns[scene - 1].leaves.size * @leaf_count
+  }
 
 // Chosen by eye, for a standard tree that spreads wide and hides no leaf of the sapling.
 const seed = 30
@@ -40,6 +44,8 @@ const turn = 0.42
 const shortening = 0.9
 
 pub fn grow(branching: Rule) -> Tree {
+  claim result.leaf_count == leaves_in(branching.steps)
+
   var crown = Crown { wood: [], leaves: [Leaf { at: vec2(0.0, 0.0), heading: 0.0 }], level: 0 }
   for _ in 0..sapling_age(branching.leaf_count) { crown = sprout(crown, branching, none) }
 
@@ -67,6 +73,8 @@ pub fn Tree.marks(self, scene: Scene) -> List<Mark> {
 
 // Turns every leaf into a shoot. `scene` is the one that shows `crown`, if any does.
 fn sprout(crown: Crown, branching: Rule, scene: Scene?) -> Crown {
+  claim result.leaves.size == crown.leaves.size * branching.leaf_count
+
   var next = Crown { wood: copy crown.wood, leaves: [], level: crown.level + 1 }
   steps_to_tip = F64(longest_run(branching.steps))
   for index, leaf in crown.leaves {
@@ -105,6 +113,8 @@ data Shoot { source: LeafId?, step_length: F64, step_level: F64, left: F64 }
 data Tip { at: Point, heading: F64, level: F64 }
 
 fn Shoot.follow(self, steps: [Step], start: Tip, edit rng: random.Rng, edit crown: Crown) {
+  claim crown.leaves.size == (old crown).leaves.size + leaves_in(steps)
+
   var tip = start
   for step in steps {
     match step {
