@@ -6,6 +6,7 @@ pub data Inked { black: List<Mark>, pale: List<Mark> }
 
 // A scene shows the tree after its picking, so a leaf that was just picked is already pale.
 pub fn divide(mulberry: Tree, year: Season, scene: Scene) -> Inked {
+  proved require year.was_raised_on(mulberry)
   claim is_permutation(result.black + result.pale, mulberry.marks(scene))
   claim every mark in result.black {
     if mark.source is some(leaf) { year.stages[leaf.scene].fates[leaf.index] is :hanging }

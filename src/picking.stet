@@ -23,7 +23,7 @@ pub fn regrow(fates: [Fate], leaf_count: LeafCount) -> List<Fate> {
 // Picks `wanted` of the hanging leaves, starting with those of the lowest rank.
 pub fn pick(edit fates: List<Fate>, ranks: [Int], wanted: Int) {
   require ranks.size == fates.size
-  proved require 0 <= wanted <= count(fates, :hanging)
+  proved require ranks.size == fates.size, 0 <= wanted <= count(fates, :hanging)
   claim fates.size == (old fates).size
   claim every index, fate in fates {
     fate == (old fates)[index] or (fate is :picked and (old fates)[index] is :hanging)

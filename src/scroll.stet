@@ -21,6 +21,8 @@ const ground = 660.0
 data Panel { width: F64, painting: Html }
 
 pub fn paint(branching: Rule, mulberry: Tree, year: Season) -> Text {
+  proved require year.was_raised_on(mulberry)
+
   var panels: List<Panel> = [title_panel(branching, year)]
   for scene in 0..scene_count { panels.push(scene_panel(mulberry, year, scene)) }
   panels.push(ending_panel(year))
@@ -73,6 +75,8 @@ fn seal(corner: tree.Point) -> Html {
 }
 
 fn scene_panel(mulberry: Tree, year: Season, scene: Scene) -> Panel {
+  proved require year.was_raised_on(mulberry)
+
   view = View.of(mulberry, scene)
   foot = vec2(330.0 + max(view.left, 160.0), 0.0)
   inked = ink.divide(mulberry, year, scene)

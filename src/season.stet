@@ -55,12 +55,21 @@ spec fn follows(earlier: Stage, later: Stage, leaf_count: rule.LeafCount) -> Boo
 pub type Season { pub readonly stages: List<Stage> }
   claim @stages.size == scene_count
 
-pub fn raise(eggs: Eggs, mulberry: Tree) -> Season {
-  claim result.stages[0].worms == eggs and not result.stages[0].fates.has(:lost)
-  claim every scene in 1..scene_count {
-    follows(result.stages[scene - 1], result.stages[scene], mulberry.leaf_count)
+// Each leaf of this tree has one fate. None of the sapling's is lost, and each later stage follows
+// from the one before.
+pub spec fn Season.was_raised_on(self, mulberry: Tree) -> Bool {
+  every scene in 0..scene_count {
+    @stages[scene].fates.size == mulberry.crowns[scene].leaves.size
   }
+    and not @stages[0].fates.has(:lost)
+    and every scene in 1..scene_count {
+      follows(@stages[scene - 1], @stages[scene], mulberry.leaf_count)
+    }
+}
 
+pub fn raise(eggs: Eggs, mulberry: Tree) -> Season {
+  claim result.stages[0].worms == eggs and result.was_raised_on(mulberry)
+  claim result.eggs() == eggs and result.cocoons() == result.stages[scene_count - 1].fed
   claim every scene in 0..scene_count {
     is_fed_from_the_tree(result.stages[scene], appetites[scene])
       and wastes_nothing(result.stages[scene], appetites[scene])
@@ -80,7 +89,8 @@ pub fn raise(eggs: Eggs, mulberry: Tree) -> Season {
 }
 
 fn next_stage(earlier: Stage, mulberry: Tree, scene: Scene) -> Stage {
-  proved require earlier.fed >= 0
+  proved require earlier.fed >= 0, scene > 0
+  proved require earlier.fates.size == mulberry.crowns[scene - 1].leaves.size
   claim follows(earlier, result, mulberry.leaf_count)
   claim is_fed_from_the_tree(result, appetites[scene]) and wastes_nothing(result, appetites[scene])
 
@@ -91,6 +101,7 @@ fn next_stage(earlier: Stage, mulberry: Tree, scene: Scene) -> Stage {
 // nothing.
 fn feed(worms: Int, grown: [Fate], mulberry: Tree, scene: Scene) -> Stage {
   proved require worms >= 0, not grown.has(:picked)
+  proved require grown.size == mulberry.crowns[scene].leaves.size
   claim result.worms == worms and result.fates.size == grown.size
   claim every index, fate in result.fates { (fate is :lost) == (grown[index] is :lost) }
   claim is_fed_from_the_tree(result, appetites[scene]) and wastes_nothing(result, appetites[scene])
