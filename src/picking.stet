@@ -20,6 +20,12 @@ pub fn regrow(fates: [Fate], leaf_count: LeafCount) -> List<Fate> {
   })
 }
 
+pub spec fn is_next_in_line(index: Int, fates: [Fate], ranks: [Int]) -> Bool {
+  0 <= index < ranks.size and ranks.size == fates.size and every other, fate in fates {
+    if fate is :hanging { ranks[index] <= ranks[other] }
+  }
+}
+
 // Picks `wanted` of the hanging leaves, starting with those of the lowest rank.
 pub fn pick(edit fates: List<Fate>, ranks: [Int], wanted: Int) {
   require ranks.size == fates.size
@@ -32,6 +38,11 @@ pub fn pick(edit fates: List<Fate>, ranks: [Int], wanted: Int) {
   claim count(fates, :picked) == count(old fates, :picked) + wanted
   claim count(fates, :hanging) == count(old fates, :hanging) - wanted
 
+  // No leaf is picked while one of a lower rank is left hanging.
+  claim every index, fate in fates {
+    if fate != (old fates)[index] { is_next_in_line(index, fates, ranks) }
+  }
+
   var order = List.filled_by(fates.size, index => index), taken = 0
   order.sort_by_int(index => ranks[index])
   for done, index in order {
@@ -39,6 +50,9 @@ pub fn pick(edit fates: List<Fate>, ranks: [Int], wanted: Int) {
     invariant count(fates, :picked) == count(old fates, :picked) + taken
     invariant count(fates, :hanging) == count(old fates, :hanging) - taken
     invariant taken == wanted or every at in order[..done] { fates[at] is not :hanging }
+    invariant every at, fate in fates {
+      if fate != (old fates)[at] { is_next_in_line(at, fates, ranks) }
+    }
 
     if taken < wanted and fates[index] is :hanging {
       fates[index] = :picked

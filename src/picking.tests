@@ -16,3 +16,10 @@ test "picking starts at the top, until the last stage" {
   [low, high] = ranks(leaves, scene) else panic("there are two leaves")
   expect (high < low) == (scene < 4)
 }
+
+test "a leaf far out on either side counts as outermost too" {
+  leaves = [0.0, each(-1.0, 1.0)].map(across => Leaf { at: vec2(across, 1.0), heading: 0.0 })
+  scene = each(0..5)
+  [inner, outer] = ranks(leaves, scene) else panic("there are two leaves")
+  expect (outer < inner) == (scene < 4)
+}

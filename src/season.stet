@@ -42,6 +42,12 @@ spec fn wastes_nothing(stage: Stage, appetite: Int) -> Bool {
     and (stage.fed == stage.worms or (spare < appetite and not stage.fates.has(:hanging)))
 }
 
+spec fn is_picked_in_order(stage: Stage, ranks: [Int]) -> Bool {
+  every index, fate in stage.fates {
+    if fate is :picked { picking.is_next_in_line(index, stage.fates, ranks) }
+  }
+}
+
 // Just the fed worms carry on, and a leaf is lost exactly if it would have grown from one that
 // wasn't left hanging.
 spec fn follows(earlier: Stage, later: Stage, leaf_count: rule.LeafCount) -> Bool {
@@ -75,6 +81,11 @@ pub fn raise(eggs: Eggs, mulberry: Tree) -> Season {
       and wastes_nothing(result.stages[scene], appetites[scene])
   }
 
+  // Each stage is picked by its own scene's ranks.
+  claim every scene in 0..scene_count {
+    is_picked_in_order(result.stages[scene], picking.ranks(mulberry.crowns[scene].leaves, scene))
+  }
+
   // No silk comes from nothing: a cocoon takes an egg, and a whole life's meals from the tree.
   claim 0 <= result.cocoons() <= eggs
   claim every stage in result.stages { result.cocoons() <= stage.fed }
@@ -93,6 +104,7 @@ fn next_stage(earlier: Stage, mulberry: Tree, scene: Scene) -> Stage {
   proved require earlier.fates.size == mulberry.crowns[scene - 1].leaves.size
   claim follows(earlier, result, mulberry.leaf_count)
   claim is_fed_from_the_tree(result, appetites[scene]) and wastes_nothing(result, appetites[scene])
+  claim is_picked_in_order(result, picking.ranks(mulberry.crowns[scene].leaves, scene))
 
   feed(earlier.fed, picking.regrow(earlier.fates, mulberry.leaf_count), mulberry, scene)
 }
@@ -105,6 +117,7 @@ fn feed(worms: Int, grown: [Fate], mulberry: Tree, scene: Scene) -> Stage {
   claim result.worms == worms and result.fates.size == grown.size
   claim every index, fate in result.fates { (fate is :lost) == (grown[index] is :lost) }
   claim is_fed_from_the_tree(result, appetites[scene]) and wastes_nothing(result, appetites[scene])
+  claim is_picked_in_order(result, picking.ranks(mulberry.crowns[scene].leaves, scene))
 
   appetite = appetites[scene]
   fed = min(worms, count(grown, :hanging) * bites_per_leaf / appetite)

@@ -44,3 +44,21 @@ test "the most eggs that can be counted strip the sapling" {
   expect survivors(season) == [9000, 0, 0, 0, 0]
   expect season.debt() == 1 << 62 and season.ending() == :pawned_coats
 }
+
+// How far the leaves with this fate are from the top of the trunk, on average.
+fn mean_distance(leaves: [tree.Leaf], fates: [Fate], wanted: Fate) -> F64 {
+  var total = 0.0
+  for index, leaf in leaves {
+    if fates[index] == wanted { total += leaf.at.length() }
+  }
+
+  total / F64(count(fates, wanted))
+}
+
+test "the family picks the outer leaves and leaves the inner, until the last stage" {
+  mulberry = tree.grow(rule.parse(each(rule.standard, "F[+FL][-FL]FL", "F[++L]F[--L]F[+L]-L")))
+  scene = each(0..5)
+  (leaves, fates) = (mulberry.crowns[scene].leaves, raise(300, mulberry).stages[scene].fates)
+  (picked, left) = (mean_distance(leaves, fates, :picked), mean_distance(leaves, fates, :hanging))
+  expect if scene < 4 { picked > left } else { picked < left }
+}
