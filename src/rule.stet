@@ -20,15 +20,25 @@ pub type Rule {
   // The scroll's title shows `text`, the tree follows `steps`, and the season counts by
   // `leaf_count`.
   claim spelled(@steps) == @text.bytes
-  claim @leaf_count == leaves_in(@steps)
+  claim @leaf_count == leaves_in(@steps) and wood_in(@steps) > 0
   claim @leaf_count == @text.bytes.count(symbol => symbol == 'L')
 
-// This counts those inside the forks too.
+// These two count inside the forks too.
 pub spec fn leaves_in(steps: [Step]) -> Int {
   steps.sum(step => match step {
     :leaf => 1
     :fork(inner) => leaves_in(inner)
     :wood | :left | :right => 0
+  })
+}
+
+pub spec fn wood_in(steps: [Step]) -> Int {
+  claim result >= 0
+
+  steps.sum(step => match step {
+    :wood => 1
+    :fork(inner) => wood_in(inner)
+    :leaf | :left | :right => 0
   })
 }
 
@@ -62,6 +72,8 @@ pub fn parse(written: Str) -> Rule {
     invariant outer.flat_map(before => spelled(before) + ['[']) + spelled(steps) == text.bytes[..at]
     invariant outer.sum(before => leaves_in(before)) + leaves_in(steps)
       == text.bytes[..at].count(each => each == 'L')
+    invariant outer.sum(before => wood_in(before)) + wood_in(steps)
+      == text.bytes[..at].count(each => each == 'F')
 
     if at == max_symbols { fail Problem.too_long }
     match symbol {

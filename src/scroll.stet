@@ -21,7 +21,7 @@ const ground = 660.0
 data Panel { width: F64, painting: Html }
 
 pub fn paint(branching: Rule, mulberry: Tree, year: Season) -> Text {
-  proved require year.was_raised_on(mulberry)
+  proved require identical(mulberry.branching, branching), year.was_raised_on(mulberry)
 
   var panels: List<Panel> = [title_panel(branching, year)]
   for scene in 0..scene_count { panels.push(scene_panel(mulberry, year, scene)) }

@@ -4,7 +4,7 @@
 // The crown starts at (0, 0), y points up, and the first shoot is 1 long.
 import random
 import vectors { Vec2, vec2 }
-import ./rule { LeafCount, Rule, Step, leaves_in }
+import ./rule { LeafCount, Rule, Step, leaves_in, wood_in }
 
 pub const scene_count = 5
 
@@ -30,12 +30,64 @@ pub data Mark { shape: Shape, source: LeafId? }
 // The whole tree in one scene. `level` is that of its leaves.
 pub data Crown { wood: List<Mark>, leaves: List<Leaf>, level: Int }
 
-pub type Tree { pub readonly leaf_count: LeafCount, pub readonly crowns: List<Crown> }
-  claim @crowns.size == scene_count
+pub type Tree {
+  pub readonly branching: ProofOnly<Rule>,
+  pub readonly leaf_count: LeafCount,
+  pub readonly crowns: List<Crown>,
+}
+  claim @crowns.size == scene_count and @leaf_count == leaves_in(@branching.steps)
   claim every crown in @crowns { crown.leaves.size > 0 }
   claim every scene in 1..scene_count {
     @crowns[scene].leaves.size == @crowns[scene - 1].leaves.size * @leaf_count
   }
+
+  claim every scene in 0..scene_count - 1 {
+    is_sprouted(@crowns[scene], @crowns[scene + 1], @branching, scene)
+  }
+
+// Whether a point is at `base`, or at the end of one of these limbs.
+pub spec fn stands_on(point: Point, base: Point, wood: [Mark]) -> Bool {
+  identical(point, base)
+    or any mark in wood { mark.shape is :limb(limb) and identical(limb.to, point) }
+}
+
+// This wood and these leaves are one piece, which grows from `base`, and all the wood names
+// `source`.
+pub spec fn is_shoot(wood: [Mark], leaves: [Leaf], base: Point, source: LeafId?) -> Bool {
+  every at, mark in wood {
+    mark.source == source and mark.shape is :limb(limb) and stands_on(limb.from, base, wood[..at])
+  } and every leaf in leaves { stands_on(leaf.at, base, wood) }
+}
+
+// The old wood stays as it was. After it comes one shoot for each leaf, in the leaves' order, with
+// as much wood and as many leaves as the rule has. It grows from where its leaf hung, and names it.
+pub spec fn is_sprouted(earlier: Crown, later: Crown, branching: Rule, scene: Scene?) -> Bool {
+  (limbs, leaves) = (wood_in(branching.steps), branching.leaf_count)
+  later.wood.size == earlier.wood.size + earlier.leaves.size * limbs
+    and later.leaves.size == earlier.leaves.size * leaves
+    and identical(later.wood[..earlier.wood.size], earlier.wood)
+    and every index in 0..earlier.leaves.size { has_shoot(earlier, later, branching, scene, index) }
+}
+
+pub spec fn has_shoot(
+  earlier: Crown,
+  later: Crown,
+  branching: Rule,
+  scene: Scene?,
+  index: Int,
+) -> Bool {
+  (limbs, leaves) = (wood_in(branching.steps), branching.leaf_count)
+  (first_limb, first_leaf) = (earlier.wood.size + index * limbs, index * leaves)
+  0 <= index < earlier.leaves.size
+    and first_limb + limbs <= later.wood.size
+    and first_leaf + leaves <= later.leaves.size
+    and is_shoot(
+      later.wood[first_limb..first_limb + limbs],
+      later.leaves[first_leaf..first_leaf + leaves],
+      earlier.leaves[index].at,
+      if scene is some(shown) { LeafId { scene: shown, index } } else { none },
+    )
+}
 
 // Chosen by eye, for a standard tree that spreads wide and hides no leaf of the sapling.
 const seed = 30
@@ -44,7 +96,7 @@ const turn = 0.42
 const shortening = 0.9
 
 pub fn grow(branching: Rule) -> Tree {
-  claim result.leaf_count == leaves_in(branching.steps)
+  claim identical(result.branching, branching)
 
   var crown = Crown { wood: [], leaves: [Leaf { at: vec2(0.0, 0.0), heading: 0.0 }], level: 0 }
   for _ in 0..sapling_age(branching.leaf_count) { crown = sprout(crown, branching, none) }
@@ -52,7 +104,7 @@ pub fn grow(branching: Rule) -> Tree {
   var crowns: List<Crown> = [crown]
   for scene in 0..scene_count - 1 { crowns.push(sprout(crowns[scene], branching, scene)) }
 
-  Tree { leaf_count: branching.leaf_count, crowns }
+  Tree { branching: proof_only(branching), leaf_count: branching.leaf_count, crowns }
 }
 
 // A sparse rule gets a longer start, so that the first picking isn't most of the tree.
@@ -62,6 +114,16 @@ fn sapling_age(leaf_count: LeafCount) -> Int {
 
 // All that would be there to paint in a scene, if nobody had picked.
 pub fn Tree.marks(self, scene: Scene) -> List<Mark> {
+  spec wood = @crowns[scene].wood
+  spec leaves = @crowns[scene].leaves
+  claim result.size == wood.size + leaves.size and identical(result[..wood.size], wood)
+  claim every index, leaf in leaves {
+    identical(result[wood.size + index], Mark {
+      shape: :leaf(leaf),
+      source: LeafId { scene, index },
+    })
+  }
+
   crown = @crowns[scene]
   var marks = crown.wood
   for index, leaf in crown.leaves {
@@ -73,11 +135,16 @@ pub fn Tree.marks(self, scene: Scene) -> List<Mark> {
 
 // Turns every leaf into a shoot. `scene` is the one that shows `crown`, if any does.
 fn sprout(crown: Crown, branching: Rule, scene: Scene?) -> Crown {
-  claim result.leaves.size == crown.leaves.size * branching.leaf_count
+  claim is_sprouted(crown, result, branching, scene)
 
   var next = Crown { wood: copy crown.wood, leaves: [], level: crown.level + 1 }
   steps_to_tip = F64(longest_run(branching.steps))
   for index, leaf in crown.leaves {
+    invariant next.wood.size == crown.wood.size + index * wood_in(branching.steps)
+    invariant next.leaves.size == index * branching.leaf_count
+    invariant identical(next.wood[..crown.wood.size], crown.wood)
+    invariant every done in 0..index { has_shoot(crown, next, branching, scene, done) }
+
     var rng = random.stream(seed + crown.level, index)
     shoot = Shoot {
       source: scene.map(shown => LeafId { scene: shown, index }),
@@ -112,11 +179,28 @@ data Shoot { source: LeafId?, step_length: F64, step_level: F64, left: F64 }
 
 data Tip { at: Point, heading: F64, level: F64 }
 
+// All that was added to the crown is one shoot, and nothing else has changed.
+spec fn is_extended(before: Crown, after: Crown, base: Point, source: LeafId?) -> Bool {
+  (limbs, leaves) = (before.wood.size, before.leaves.size)
+  limbs <= after.wood.size
+    and leaves <= after.leaves.size
+    and identical(after.wood[..limbs], before.wood)
+    and identical(after.leaves[..leaves], before.leaves)
+    and is_shoot(after.wood[limbs..], after.leaves[leaves..], base, source)
+}
+
 fn Shoot.follow(self, steps: [Step], start: Tip, edit rng: random.Rng, edit crown: Crown) {
   claim crown.leaves.size == (old crown).leaves.size + leaves_in(steps)
+  claim crown.wood.size == (old crown).wood.size + wood_in(steps)
+  claim is_extended(old crown, crown, start.at, @source)
 
   var tip = start
-  for step in steps {
+  for at, step in steps {
+    invariant crown.leaves.size == (old crown).leaves.size + leaves_in(steps[..at])
+    invariant crown.wood.size == (old crown).wood.size + wood_in(steps[..at])
+    invariant is_extended(old crown, crown, start.at, @source)
+    invariant stands_on(tip.at, start.at, crown.wood[(old crown).wood.size..])
+
     match step {
       :wood => {
         // Wood wanders a little, and leans toward the light.
