@@ -41,6 +41,7 @@ pub type Tree {
     @crowns[scene].leaves.size == @crowns[scene - 1].leaves.size * @leaf_count
   }
 
+  claim is_sapling(@crowns[0])
   claim every scene in 0..scene_count - 1 {
     is_sprouted(@crowns[scene], @crowns[scene + 1], @branching, scene)
   }
@@ -58,6 +59,9 @@ pub spec fn is_shoot(wood: [Mark], leaves: [Leaf], base: Point, source: LeafId?)
     mark.source == source and mark.shape is :limb(limb) and stands_on(limb.from, base, wood[..at])
   } and every leaf in leaves { stands_on(leaf.at, base, wood) }
 }
+
+// It's all joined to the top of the trunk, and no picking can take its wood.
+pub spec fn is_sapling(crown: Crown) -> Bool { is_shoot(crown.wood, crown.leaves, trunk_top, none) }
 
 // The old wood stays as it was. After it comes one shoot for each leaf, in the leaves' order, with
 // as much wood and as many leaves as the rule has. It grows from where its leaf hung, and names it.
@@ -89,6 +93,8 @@ pub spec fn has_shoot(
     )
 }
 
+pub const trunk_top: Point = vec2(0.0, 0.0)
+
 // Chosen by eye, for a standard tree that spreads wide and hides no leaf of the sapling.
 const seed = 30
 
@@ -98,8 +104,14 @@ const shortening = 0.9
 pub fn grow(branching: Rule) -> Tree {
   claim identical(result.branching, branching)
 
-  var crown = Crown { wood: [], leaves: [Leaf { at: vec2(0.0, 0.0), heading: 0.0 }], level: 0 }
-  for _ in 0..sapling_age(branching.leaf_count) { crown = sprout(crown, branching, none) }
+  var crown = Crown { wood: [], leaves: [Leaf { at: trunk_top, heading: 0.0 }], level: 0 }
+  for _ in 0..sapling_age(branching.leaf_count) {
+    invariant is_sapling(crown)
+
+    spec younger = crown
+    crown = sprout(crown, branching, none)
+    proof stays_a_sapling(younger, crown, branching)
+  }
 
   var crowns: List<Crown> = [crown]
   for scene in 0..scene_count - 1 { crowns.push(sprout(crowns[scene], branching, scene)) }
@@ -227,3 +239,45 @@ fn Shoot.follow(self, steps: [Step], start: Tip, edit rng: random.Rng, edit crow
 
 // A number from -1 to 1.
 fn wobble(edit rng: random.Rng) -> F64 { 2.0 * rng.float() - 1.0 }
+
+// Every new limb is in some leaf's shoot.
+pub proof fn limb_has_a_parent(
+  earlier: Crown,
+  later: Crown,
+  branching: Rule,
+  scene: Scene?,
+  at: Int,
+) {
+  require is_sprouted(earlier, later, branching, scene)
+  require earlier.wood.size <= at < later.wood.size
+
+  spec index = (at - earlier.wood.size) / wood_in(branching.steps)
+  claim 0 <= index < earlier.leaves.size
+  claim later.wood[at].source
+    == if scene is some(shown) { LeafId { scene: shown, index } } else { none }
+  claim later.wood[at].shape is :limb(limb)
+    and stands_on(
+      limb.from,
+      earlier.leaves[index].at,
+      later.wood[earlier.wood.size + index * wood_in(branching.steps)..at],
+    )
+
+  prove has_shoot(earlier, later, branching, scene, index)
+}
+
+proof fn stays_a_sapling(earlier: Crown, later: Crown, branching: Rule) {
+  require is_sapling(earlier), is_sprouted(earlier, later, branching, none)
+  claim is_sapling(later)
+
+  prove every at in earlier.wood.size..later.wood.size {
+    later.wood[at].source is none
+      and later.wood[at].shape is :limb(limb)
+      and stands_on(limb.from, trunk_top, later.wood[..at])
+  } by {
+    limb_has_a_parent(earlier, later, branching, none, at)
+  }
+
+  prove every index, leaf in later.leaves { stands_on(leaf.at, trunk_top, later.wood) } by {
+    prove has_shoot(earlier, later, branching, none, index / branching.leaf_count)
+  }
+}
