@@ -2,6 +2,8 @@
 // branch is the same shape whether it lives or is lost.
 //
 // The crown starts at (0, 0), y points up, and the first shoot is 1 long.
+part proofs/tree
+
 import random
 import vectors { Vec2, vec2 }
 import ./rule { LeafCount, Rule, Step, leaves_in, wood_in }
@@ -239,45 +241,3 @@ fn Shoot.follow(self, steps: [Step], start: Tip, edit rng: random.Rng, edit crow
 
 // A number from -1 to 1.
 fn wobble(edit rng: random.Rng) -> F64 { 2.0 * rng.float() - 1.0 }
-
-// Every new limb is in some leaf's shoot.
-pub proof fn limb_has_a_parent(
-  earlier: Crown,
-  later: Crown,
-  branching: Rule,
-  scene: Scene?,
-  at: Int,
-) {
-  require is_sprouted(earlier, later, branching, scene)
-  require earlier.wood.size <= at < later.wood.size
-
-  spec index = (at - earlier.wood.size) / wood_in(branching.steps)
-  claim 0 <= index < earlier.leaves.size
-  claim later.wood[at].source
-    == if scene is some(shown) { LeafId { scene: shown, index } } else { none }
-  claim later.wood[at].shape is :limb(limb)
-    and stands_on(
-      limb.from,
-      earlier.leaves[index].at,
-      later.wood[earlier.wood.size + index * wood_in(branching.steps)..at],
-    )
-
-  prove has_shoot(earlier, later, branching, scene, index)
-}
-
-proof fn stays_a_sapling(earlier: Crown, later: Crown, branching: Rule) {
-  require is_sapling(earlier), is_sprouted(earlier, later, branching, none)
-  claim is_sapling(later)
-
-  prove every at in earlier.wood.size..later.wood.size {
-    later.wood[at].source is none
-      and later.wood[at].shape is :limb(limb)
-      and stands_on(limb.from, trunk_top, later.wood[..at])
-  } by {
-    limb_has_a_parent(earlier, later, branching, none, at)
-  }
-
-  prove every index, leaf in later.leaves { stands_on(leaf.at, trunk_top, later.wood) } by {
-    prove has_shoot(earlier, later, branching, none, index / branching.leaf_count)
-  }
-}
