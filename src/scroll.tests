@@ -1,5 +1,6 @@
 import ./season { Eggs }
 import ./spelling { spell }
+import ./viewing { Daub, darkness, daubs }
 
 fn svg(eggs: Eggs, text: Str = rule.standard) -> Text {
   branching = rule.parse(text)
@@ -72,4 +73,24 @@ test "any rule and any number of eggs make a whole scroll, with one ending" (
   picture = svg(eggs, "F{spell(steps)}L") catch :too_long | :too_many_leaves { return }
   expect picture.count("<g class='scene'>") == 5 and picture.ends_with("</svg>\n")
   expect picture.contains("class='cocoon'") != picture.contains("class='coat'")
+}
+
+// How much one stroke darkens the silk, where 1 is from white to black.
+fn strength(daub: Daub) -> F64 { piled_strength(daub) * daub.fill_opacity }
+
+// The most that such strokes can darken it, however many lie on one another.
+fn piled_strength(daub: Daub) -> F64 { (darkness(daub.fill) - darkness(silk)) * daub.group_opacity }
+
+test "the wash can be seen, but even where it piles up it's far paler than the ink" {
+  painted = daubs(svg(each(600, 5000)))
+  expect painted[0].fill == silk
+
+  for tag in ["path", "use"] {
+    expect painted.any(daub => daub.tag == tag and daub.is_in("pale"))
+  }
+
+  for daub in painted {
+    if daub.is_in("black") { expect strength(daub) > 0.55 }
+    if daub.is_in("pale") { expect strength(daub) > 0.04 and piled_strength(daub) < 0.2 }
+  }
 }

@@ -1,0 +1,136 @@
+// Lets tests see a scroll as a viewer would: what's painted, where it falls, and how dark it is.
+// It reads only the SVG's text, and shares no code with the painting.
+import vectors { Vec2, vec2 }
+
+pub type Pixel = Vec2<F64>
+
+// One painted element. `classes` has its own and those of the groups around it.
+pub data Daub {
+  tag: Text,
+  classes: List<Text>,
+  origin: Pixel,
+  outline: List<Pixel>,
+  fill: Text,
+  fill_opacity: F64,
+  group_opacity: F64,
+}
+
+pub fn Daub.is_in(self, class: Str) -> Bool { @classes.any(each => each == class) }
+
+// How much darker than white a color is, from 0 to 1.
+pub fn darkness(color: Str) -> F64 {
+  rgb = color.trim_prefix("#").parse_digits(16) else panic("{color} isn't a plain color")
+  (red, green, blue) = (F64(rgb >> 16), F64((rgb >> 8) & 255), F64(rgb & 255))
+  1.0 - (0.3 * red + 0.59 * green + 0.11 * blue) / 255.0
+}
+
+// What an element takes from the groups around it. `across` and `down` are its axes on the scroll.
+data Frame {
+  origin: Pixel = vec2(0.0, 0.0),
+  across: Pixel = vec2(1.0, 0.0),
+  down: Pixel = vec2(0.0, 1.0),
+  classes: List<Text> = [],
+  fill: Text = "#000000",
+  fill_opacity: F64 = 1.0,
+  group_opacity: F64 = 1.0,
+}
+
+fn Frame.place(self, x: F64, y: F64) -> Pixel { @origin + @across * x + @down * y }
+
+fn Frame.enter(self, tag: Str) -> Frame {
+  var inner = copy self
+  if attribute(tag, "class") is some(class) { inner.classes.push(class) }
+  if attribute(tag, "fill") is some(fill) { inner.fill = fill }
+  inner.fill_opacity = measure(tag, "fill-opacity") else @fill_opacity
+  inner.group_opacity *= measure(tag, "opacity") else 1.0
+  for step in (attribute(tag, "transform") else "").split(')') {
+    (name, some(arguments)) = step.trim().cut('(') else continue
+    values = numbers(arguments) else panic("{step} has no numbers")
+    (first, last) = (values[0], values[values.size - 1])
+    (across, down) = (inner.across, inner.down)
+    match name {
+      "translate" => inner.origin = inner.place(first, last)
+      "scale" => (inner.across, inner.down) = (across * first, down * last)
+      "rotate" => {
+        (sin, cos) = (first.to_radians().sin(), first.to_radians().cos())
+        (inner.across, inner.down) = (across * cos + down * sin, down * cos - across * sin)
+      }
+      else => panic("can't follow {name}")
+    }
+  }
+
+  inner
+}
+
+fn attribute(tag: Str, name: Str) -> Str? { (try tag.cut_text(" {name}='").1).cut('\'').0 }
+
+pub fn measure(tag: Str, name: Str) -> F64? { (try attribute(tag, name)).to_float() }
+
+fn numbers(text: Str) -> List<F64>? {
+  var values = List<F64>()
+  for word in text.words() { values.push(try word.to_float()) }
+  values
+}
+
+// A brush stroke gives its corners, and a leaf its stalk and its tip. Anything else is one point.
+fn outline(name: Str, tag: Str, frame: Frame) -> List<Pixel> {
+  if name == "use" { return [frame.origin, frame.place(0.0, -1.15)] }
+  if attribute(tag, "d") is some(path) and numbers(path.trim_chars(path_ends)) is some(values) {
+    return values.chunks(2).map(pair => frame.place(pair[0], pair[1]))
+  }
+
+  [frame.place(measure(tag, "x") else 0.0, measure(tag, "y") else 0.0)]
+}
+
+const path_ends = ascii_set("MZ")
+
+// All that's painted, from back to front. The scenes get the classes "scene 0" to "scene 4" too.
+pub fn daubs(svg: Str) -> List<Daub> {
+  var frames: List<Frame> = [Frame {}], painted = List<Daub>(), scene_count = 0
+  for piece in svg.split('<') {
+    (tag, some(_)) = piece.cut('>') else continue
+    if tag.starts_with("/") {
+      _ = frames.pop()
+      continue
+    }
+
+    name = tag.cut(' ').0
+    var frame = frames[frames.size - 1].enter(tag)
+    if name == "defs" { frame.classes.push("defs") }
+    if attribute(tag, "class") == "scene" {
+      frame.classes.push("scene {scene_count}")
+      scene_count += 1
+    }
+
+    if name is not "svg" | "g" | "title" and not frame.classes.any(class => class == "defs") {
+      painted.push(Daub {
+        tag: name,
+        classes: frame.classes,
+        origin: frame.origin,
+        outline: outline(name, tag, frame),
+        fill: frame.fill,
+        fill_opacity: frame.fill_opacity,
+        group_opacity: frame.group_opacity,
+      })
+    }
+
+    if not tag.ends_with("/") { frames.push(frame) }
+  }
+
+  painted
+}
+
+test "a daub takes its place and its ink from the groups around it" {
+  [stroke, leaf] = daubs("""
+    <svg fill='#111111'><defs><path d='M0 0 1 1Z'/></defs>
+    <g class='scene' opacity='.5' fill-opacity='.2' transform='translate(10 20) scale(-2 2)'>
+    <g opacity='.5'><path fill='#222222' d='M1 2 3 4Z'/></g></g>
+    <use transform='translate(5 5) rotate(90) scale(20)'/></svg>
+    """)
+    else panic("two things are painted")
+
+  expect stroke.outline == [vec2(8.0, 24.0), vec2(4.0, 28.0)] and stroke.is_in("scene 0")
+  expect stroke.fill == "#222222" and (stroke.fill_opacity, stroke.group_opacity) == (0.2, 0.25)
+  expect (leaf.outline[1] - vec2(28.0, 5.0)).length() < 1e-9 and leaf.classes.is_empty()
+  expect leaf.fill == "#111111" and (leaf.fill_opacity, leaf.group_opacity) == (1.0, 1.0)
+}
