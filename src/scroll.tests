@@ -1,6 +1,6 @@
 import ./season { Eggs }
 import ./spelling { spell }
-import ./viewing { Daub, darkness, daubs }
+import ./viewing { Daub, Pixel, darkness, daubs }
 
 fn svg(eggs: Eggs, text: Str = rule.standard) -> Text {
   branching = rule.parse(text)
@@ -73,6 +73,7 @@ test "any rule and any number of eggs make a whole scroll, with one ending" (
   picture = svg(eggs, "F{spell(steps)}L") catch :too_long | :too_many_leaves { return }
   expect picture.count("<g class='scene'>") == 5 and picture.ends_with("</svg>\n")
   expect picture.contains("class='cocoon'") != picture.contains("class='coat'")
+  expect_side_by_side(picture)
 }
 
 // How much one stroke darkens the silk, where 1 is from white to black.
@@ -94,3 +95,40 @@ test "the wash can be seen, but even where it piles up it's far paler than the i
     if daub.is_in("pale") { expect strength(daub) > 0.04 and piled_strength(daub) < 0.2 }
   }
 }
+
+// Trees that weep, sprawl, coil, or have all their leaves at the base.
+const odd_rules: List<Text> = ["FL", "+++++++F[+L]L", "[++++FL][----FL]", "F+F+F+F+F+FL", "LLF"]
+
+// The top left and the bottom right of all that's in a class.
+fn extent(painted: [Daub], class: Str) -> (Pixel, Pixel) {
+  points = painted.filter(daub => daub.is_in(class)).flat_map(daub => daub.outline)
+  var low = points[0], high = points[0]
+  for point in points { (low, high) = (low.min(point), high.max(point)) }
+  (low, high)
+}
+
+// The title's paper ends at 450, and the brocade is 42 wide at the ends and 21 along the edges.
+fn expect_side_by_side(picture: Str) {
+  painted = daubs(picture)
+  (wide, high) = (viewing.measure(picture, "width"), viewing.measure(picture, "height"))
+  (some(width), some(full_height)) = (wide, high) else panic("a scroll has a size")
+  expect picture.contains("viewBox='0 0 {width} {full_height}'")
+
+  var used = 450.0
+  for class in ["scene 0", "scene 1", "scene 2", "scene 3", "scene 4", "ending"] {
+    (top_left, bottom_right) = extent(painted, class)
+    expect used < top_left.x < used + 200.0
+    expect 21.0 < top_left.y and bottom_right.y < full_height - 21.0
+    used = bottom_right.x
+  }
+
+  expect used < width - 42.0 < used + 200.0
+}
+
+test "the scenes and the ending stand side by side from the left, inside the brocade" {
+  expect_side_by_side(svg(each(0, 1, 300, 600, 800)))
+}
+
+test "so do those of an odd tree" { expect_side_by_side(svg(each(1, 600), each(odd_rules))) }
+
+test "so does a large harvest" { expect_side_by_side(svg(1800, "F[++L]F[--L]F[+L]-L")) }
