@@ -74,6 +74,7 @@ test "any rule and any number of eggs make a whole scroll, with one ending" (
   expect picture.count("<g class='scene'>") == 5 and picture.ends_with("</svg>\n")
   expect picture.contains("class='cocoon'") != picture.contains("class='coat'")
   expect_side_by_side(picture)
+  expect_child_on_top(picture)
 }
 
 // How much one stroke darkens the silk, where 1 is from white to black.
@@ -132,3 +133,28 @@ test "the scenes and the ending stand side by side from the left, inside the bro
 test "so do those of an odd tree" { expect_side_by_side(svg(each(1, 600), each(odd_rules))) }
 
 test "so does a large harvest" { expect_side_by_side(svg(1800, "F[++L]F[--L]F[+L]-L")) }
+
+// The strokes or the leaves of one scene's tree, in black or in pale.
+fn tree_daubs(painted: [Daub], scene: Scene, class: Str, tag: Str) -> List<Daub> {
+  painted.filter(daub => daub.is_in("scene {scene}") and daub.is_in(class) and daub.tag == tag)
+}
+
+// The child clings up to 20 below the tip, to a limb that may bow up to 11 away from its line.
+fn expect_child_on_top(picture: Str) {
+  painted = daubs(picture)
+  child = painted.first_where(daub => daub.is_in("scene 4") and daub.is_in("child"))
+    else panic("the child is missing")
+  wood = tree_daubs(painted, 4, "black", "path")
+  expect wood.any(stroke => stroke.distance_to(child.origin) < 11.0)
+
+  // The top of a bow, or the width of a stroke, may stand a little above the tip.
+  expect wood.all(stroke => stroke.outline.all(corner => corner.y > child.origin.y - 32.0))
+}
+
+test "the child is on the highest living bough, and never on a lost one" {
+  expect_child_on_top(svg(each(0, 300, 600, 800, 2000, 9000)))
+}
+
+test "that holds on an odd tree too" {
+  expect_child_on_top(svg(each(0, 600, 20_000), each(odd_rules)))
+}

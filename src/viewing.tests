@@ -17,6 +17,18 @@ pub data Daub {
 
 pub fn Daub.is_in(self, class: Str) -> Bool { @classes.any(each => each == class) }
 
+// How far a point is from the edge of a stroke.
+pub fn Daub.distance_to(self, point: Pixel) -> F64 {
+  var nearest = F64.infinity()
+  for at, from in @outline {
+    edge = @outline[(at + 1) % @outline.size] - from
+    along = (point - from).dot(edge.normalize_or_zero()).clamp(0.0, edge.length())
+    nearest = min(nearest, (from + edge.normalize_or_zero() * along - point).length())
+  }
+
+  nearest
+}
+
 // How much darker than white a color is, from 0 to 1.
 pub fn darkness(color: Str) -> F64 {
   rgb = color.trim_prefix("#").parse_digits(16) else panic("{color} isn't a plain color")
