@@ -158,3 +158,65 @@ test "the child is on the highest living bough, and never on a lost one" {
 test "that holds on an odd tree too" {
   expect_child_on_top(svg(each(0, 600, 20_000), each(odd_rules)))
 }
+
+// A scroll with no eggs is no witness to this, since a slip in the painting would change it too.
+test "each scene paints every one of its own marks, in its place and in its ink" {
+  branching = rule.parse(each(rule.standard, "FLF[+F[-L]F]L"))
+  mulberry = tree.grow(branching)
+  year = season.raise(each(0, 600), mulberry)
+  painted = daubs(paint(branching, mulberry, year))
+  for scene in 0..scene_count {
+    (inked, view) = (ink.divide(mulberry, year, scene), View.of(mulberry, scene))
+
+    // The trunk and its three roots come first. It joins the ground to the crown.
+    black_wood = tree_daubs(painted, scene, "black", "path")
+    (trunk, foot) = (black_wood[0], black_wood[0].origin)
+    fork = foot - vec2(0.0, view.trunk * view.scale)
+    expect foot.y == ground and fork.y < ground - 20.0
+    expect trunk.distance_to(foot) < 17.0 and trunk.distance_to(fork) < 9.0
+
+    for (class, marks, skipped) in [("black", inked.black, 4), ("pale", inked.pale, 0)] {
+      in_order = tree_daubs(painted, scene, class, "path")[skipped..]
+        + tree_daubs(painted, scene, class, "use")
+      expect in_order.size == marks.size
+      for at, mark in marks { expect_to_show(in_order[at], mark, fork, view.scale) }
+    }
+  }
+}
+
+fn expect_to_show(daub: Daub, mark: tree.Mark, fork: Pixel, scale: F64) {
+  match mark.shape {
+    :limb(limb) => {
+      // The ends are rounded, so each is less than half a trunk's width inside the edge.
+      for end in [limb.from, limb.to] {
+        expect daub.distance_to(fork + vec2(end.x, -end.y) * scale) < 9.0
+      }
+
+      expect daub.area() > 0.1 * (limb.to - limb.from).length() * scale
+    }
+    :leaf(leaf) => {
+      [stalk, tip] = daub.outline else panic("a leaf has two ends")
+      expect (stalk - fork - vec2(leaf.at.x, -leaf.at.y) * scale).length() < 0.02
+      expect 10.0 < (tip - stalk).length() < 45.0
+      expect (tip - stalk).dot(vec2(leaf.heading.sin(), -leaf.heading.cos())) > 0.0
+    }
+  }
+}
+
+test "for a rash household, early pickings look harmless, but a huge ghost ends up over a few strokes" {
+  painted = daubs(svg(1000))
+  [first_black, first_pale, last_black, last_pale] = [
+    (0, "black"),
+    (0, "pale"),
+    (4, "black"),
+    (4, "pale"),
+  ].map(
+    ((scene, class)) => painted.count(daub => daub.is_in("scene {scene}") and daub.is_in(class))
+  ) else panic("there are four counts")
+  expect first_black > 10 * first_pale and last_pale > 5 * last_black
+
+  (sapling, ghost) =
+    (painted.filter(daub => daub.is_in("scene 0")), painted.filter(daub => daub.is_in("scene 4")))
+  expect extent(ghost, "pale").0.y < 100.0 and extent(sapling, "black").0.y > 400.0
+  expect extent(ghost, "pale").0.y < extent(ghost, "black").0.y - 100.0
+}

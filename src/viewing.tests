@@ -29,6 +29,15 @@ pub fn Daub.distance_to(self, point: Pixel) -> F64 {
   nearest
 }
 
+pub fn Daub.area(self) -> F64 {
+  var twice = 0.0
+  for at, from in @outline {
+    twice += (from - @origin).perpendicular().dot(@outline[(at + 1) % @outline.size] - @origin)
+  }
+
+  twice.abs() / 2.0
+}
+
 // How much darker than white a color is, from 0 to 1.
 pub fn darkness(color: Str) -> F64 {
   rgb = color.trim_prefix("#").parse_digits(16) else panic("{color} isn't a plain color")
