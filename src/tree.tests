@@ -41,3 +41,23 @@ test "a fork comes back to where it left, and its two turns go opposite ways" {
 }
 
 expect longest_run(rule.parse("F[FF[F]L]F").steps) == 4
+
+// The claims tell leaves apart by where they hang, but two can share a tip, as these do.
+test "a shoot sets out the way that its own leaf pointed, give or take its wandering" {
+  crowns = grow(rule.parse("F[+++L][---L]")).crowns
+  for scene in 0..scene_count - 1 {
+    for mark in crowns[scene + 1].wood[crowns[scene].wood.size..] {
+      (:limb(limb), some(source)) = (mark.shape, mark.source) else panic("new wood has a source")
+      heading = crowns[scene].leaves[source.index].heading
+      way = (limb.to - limb.from).normalize_or_zero()
+      expect way.dot(vec2(heading.sin(), heading.cos())) > F64(20).to_radians().cos()
+    }
+  }
+}
+
+test "a turn is about 24 degrees, and about half of the shoots are mirrored" {
+  leaves = grow(rule.parse("F[+L][-L]L")).crowns[4].leaves
+  turns = leaves.chunks(3).map(shoot => (shoot[0].heading - shoot[2].heading).to_degrees())
+  expect turns.all(degrees => degrees.abs().is_near(24.0, 0.5))
+  expect (F64(turns.count(degrees => degrees > 0.0)) / F64(turns.size)).is_near(0.5, 0.1)
+}
