@@ -93,7 +93,10 @@ test "the wash can be seen, but even where it piles up it's far paler than the i
 
   for daub in painted {
     if daub.is_in("black") { expect strength(daub) > 0.55 }
-    if daub.is_in("pale") { expect strength(daub) > 0.04 and piled_strength(daub) < 0.2 }
+    if daub.is_in("pale") {
+      expect strength(daub) > 0.04 and piled_strength(daub) < 0.2
+      expect daub.stroke == "none" or (daub.stroke == daub.fill and daub.stroke_width < 2.0)
+    }
   }
 }
 
@@ -219,4 +222,24 @@ test "for a rash household, early pickings look harmless, but a huge ghost ends 
     (painted.filter(daub => daub.is_in("scene 0")), painted.filter(daub => daub.is_in("scene 4")))
   expect extent(ghost, "pale").0.y < 100.0 and extent(sapling, "black").0.y > 400.0
   expect extent(ghost, "pale").0.y < extent(ghost, "black").0.y - 100.0
+}
+
+// A viewer shows nothing at all for a name that it can't find.
+test "every shape and paint that's referred to is defined, once" {
+  picture = svg(each(600, 800))
+  (opening, closing) = each(("href='#", "'"), ("url(#", ")"))
+  names = Set.of(picture.split_text(opening).map(rest => "{rest.cut_text(closing).0}")[1..])
+  expect names.size > 0
+  for name in names { expect picture.count(" id='{name}'") == 1 }
+}
+
+test "nothing is painted over the story but the marks of age and the mount's open frame" {
+  painted = daubs(svg(each(600, 800)))
+  start = painted.find_where(daub => daub.is_in("scene 0")) else panic("there's no first scene")
+  [stains, brocade, edging] = painted[start..].filter(daub => {
+    not daub.is_in("scene") and not daub.is_in("ending")
+  }) else panic("something else lies over the story")
+
+  expect stains.fill == "url(#stains)" and edging.fill == "none"
+  expect brocade.source.contains("fill-rule='evenodd'")
 }

@@ -4,7 +4,8 @@ import vectors { Vec2, vec2 }
 
 pub type Pixel = Vec2<F64>
 
-// One painted element. `classes` has its own and those of the groups around it.
+// One painted element. `classes` has its own and those of the groups around it, and `source` is its
+// tag and any words after that.
 pub data Daub {
   tag: Text,
   classes: List<Text>,
@@ -13,6 +14,9 @@ pub data Daub {
   fill: Text,
   fill_opacity: F64,
   group_opacity: F64,
+  stroke: Text,
+  stroke_width: F64,
+  source: Text,
 }
 
 pub fn Daub.is_in(self, class: Str) -> Bool { @classes.any(each => each == class) }
@@ -54,6 +58,8 @@ data Frame {
   fill: Text = "#000000",
   fill_opacity: F64 = 1.0,
   group_opacity: F64 = 1.0,
+  stroke: Text = "none",
+  stroke_width: F64 = 1.0,
 }
 
 fn Frame.place(self, x: F64, y: F64) -> Pixel { @origin + @across * x + @down * y }
@@ -62,6 +68,8 @@ fn Frame.enter(self, tag: Str) -> Frame {
   var inner = copy self
   if attribute(tag, "class") is some(class) { inner.classes.push(class) }
   if attribute(tag, "fill") is some(fill) { inner.fill = fill }
+  if attribute(tag, "stroke") is some(stroke) { inner.stroke = stroke }
+  inner.stroke_width = measure(tag, "stroke-width") else @stroke_width
   inner.fill_opacity = measure(tag, "fill-opacity") else @fill_opacity
   inner.group_opacity *= measure(tag, "opacity") else 1.0
   for step in (attribute(tag, "transform") else "").split(')') {
@@ -132,6 +140,9 @@ pub fn daubs(svg: Str) -> List<Daub> {
         fill: frame.fill,
         fill_opacity: frame.fill_opacity,
         group_opacity: frame.group_opacity,
+        stroke: frame.stroke,
+        stroke_width: frame.stroke_width,
+        source: piece,
       })
     }
 
