@@ -1,4 +1,5 @@
 import ./rule
+import ./viewing
 
 // The trays in the house, and how many of them have worms.
 fn trays(eggs: season.Eggs, scene: Scene) -> (Int, Int) {
@@ -19,4 +20,16 @@ test "the trays of starved worms are empty" {
   expect trays(600, 4) == (33, 19)
   expect trays(Int.max_value(), 4) == (33, 0)
   expect trays(0, 4) == (0, 0)
+}
+
+test "each tray has a place of its own, and from 91 eggs up the last scene's reach the rafters" {
+  (eggs, scene) = (each(1, 90, 91, 600, 100_000), each(0..5))
+  painting = Html.join(paint(season.raise(eggs, tree.grow(rule.parse(rule.standard))), scene))
+  rims = viewing.daubs(painting.text()).filter(daub => daub.is_in("tray") and daub.fill == straw)
+  places = rims.map(rim => rim.origin)
+  expect viewing.are_apart(places, 50.0, 10.0)
+  expect places.all(at => 45.0 < at.x < 237.0 and rafters < at.y < floor)
+  if scene == 4 {
+    expect places.any(at => at.y < rafters + 10.0) == (eggs > 90)
+  }
 }

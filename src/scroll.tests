@@ -243,3 +243,9 @@ test "nothing is painted over the story but the marks of age and the mount's ope
   expect stains.fill == "url(#stains)" and edging.fill == "none"
   expect brocade.source.contains("fill-rule='evenodd'")
 }
+
+test "no cocoon hides another" {
+  eggs = each(1, 120, 121, 300)
+  cocoons = daubs(svg(eggs)).filter(daub => daub.is_in("cocoon")).map(daub => daub.origin)
+  expect cocoons.size == eggs and viewing.are_apart(cocoons, 9.4, 9.4)
+}

@@ -42,6 +42,17 @@ pub fn Daub.area(self) -> F64 {
   twice.abs() / 2.0
 }
 
+// Whether boxes of this size, one at each place, all stay clear of one another.
+pub fn are_apart(places: [Pixel], width: F64, height: F64) -> Bool {
+  for at, one in places {
+    for other in places[..at] {
+      if (one.x - other.x).abs() < width and (one.y - other.y).abs() < height { return false }
+    }
+  }
+
+  true
+}
+
 // How much darker than white a color is, from 0 to 1.
 pub fn darkness(color: Str) -> F64 {
   rgb = color.trim_prefix("#").parse_digits(16) else panic("{color} isn't a plain color")
