@@ -27,6 +27,12 @@ test "bad eggs and bad rules are refused, with the reason" with scenarios {
   })
 }
 
+test "the rule that's given is the one that grows" with scenarios {
+  with_tool(() => {
+    expect run_command("1200 --rule F[+L]L").stdout.contains("2 leaves picked, 14 left")
+  })
+}
+
 test "a rule may begin with a turn" with scenarios {
   with_tool(() => {
     expect run_command("600 --rule=-FL").stdout.starts_with("<svg ")

@@ -249,3 +249,57 @@ test "no cocoon hides another" {
   cocoons = daubs(svg(eggs)).filter(daub => daub.is_in("cocoon")).map(daub => daub.origin)
   expect cocoons.size == eggs and viewing.are_apart(cocoons, 9.4, 9.4)
 }
+
+// The lines of text in a class, which have to go down the scroll without touching.
+fn words_in(painted: [Daub], class: Str) -> List<Text> {
+  lines = painted.filter(daub => daub.is_in(class) and daub.tag == "text")
+  for at in 1..lines.size {
+    expect lines[at].outline[0].y > lines[at - 1].outline[0].y + 16.0
+  }
+
+  lines.map(line => "{line.source.cut('>').1 else ""}")
+}
+
+fn has_character(stretch: Str, character: Character) -> Bool {
+  stretch.contains(calligraphy.write(character, vec2(-2.0, 0.0), 48.0).xml())
+}
+
+test "each scene has its own numeral, title and tally" {
+  (scene, numeral, title, tally) = each(
+    (0, Character.one, "The hatching", "1 leaf picked, 8 left"),
+    (1, Character.two, "After the first sleep", "3 leaves picked, 21 left, 3 never grew"),
+    (2, Character.three, "After the second sleep", "15 leaves picked, 48 left, 18 never grew"),
+    (3, Character.four, "After the third sleep", "75 leaves picked, 69 left, 99 never grew"),
+    (4, Character.five, "After the great sleep", "207 leaves picked, 0 left, 522 never grew"),
+  )
+  picture = svg(600)
+  words = words_in(daubs(picture), "scene {scene}")
+  expect words.size == 4 and words[0] == title and words[2] == tally
+  expect has_character(scenes(picture)[scene], numeral)
+}
+
+test "the ending's words and its character go with its picture" {
+  (eggs, character, title, tally) = each(
+    (600, Character.silk, "The spinning", "331 cocoons from 600 eggs"),
+    (601, Character.coat, "The road to the pawnshop", "268 cocoons from 601 eggs"),
+  )
+  picture = svg(eggs)
+  words = words_in(daubs(picture), "ending")
+  expect words.size == 4 and words[0] == title and words[2] == tally
+  expect has_character(picture, character)
+}
+
+test "the family is at the tree in every scene, and holds green leaves just if it picked some" {
+  (eggs, first_unpicked) = each((300, 5), (1000, 4), (5000, 2))
+  painted = daubs(svg(eggs))
+  for scene in 0..scene_count {
+    foot = tree_daubs(painted, scene, "black", "path")[0].origin
+    in_scene = painted.filter(daub => daub.is_in("scene {scene}"))
+    parents = in_scene.filter(daub => daub.is_in("mother") or daub.is_in("father"))
+    expect parents.any(daub => (daub.origin.x - foot.x).abs() < 70.0)
+
+    // The hatchlings' one leaf has gone straight to their tray.
+    has_heap = in_scene.any(daub => daub.tag == "use" and daub.fill == brush.leaf_green)
+    expect has_heap == (0 < scene < first_unpicked)
+  }
+}
