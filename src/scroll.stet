@@ -20,7 +20,7 @@ const ground = 660.0
 // A stretch of the scroll. Its (0, 0) is on the ground, at its left edge.
 data Panel { width: F64, painting: Html }
 
-pub fn paint(branching: Rule, mulberry: Tree, year: Season) -> Text {
+pub fn paint(branching: Rule, mulberry: Tree, year: Season) -> Text uses nothing {
   proved require identical(mulberry.branching, branching), year.was_raised_on(mulberry)
 
   var panels: List<Panel> = [title_panel(branching, year)]

@@ -73,7 +73,7 @@ pub spec fn Season.was_raised_on(self, mulberry: Tree) -> Bool {
     }
 }
 
-pub fn raise(eggs: Eggs, mulberry: Tree) -> Season {
+pub fn raise(eggs: Eggs, mulberry: Tree) -> Season uses nothing {
   claim result.stages[0].worms == eggs and result.was_raised_on(mulberry)
   claim result.eggs() == eggs and result.cocoons() == result.stages[scene_count - 1].fed
   claim every scene in 0..scene_count {

@@ -103,7 +103,7 @@ const seed = 30
 const turn = 0.42
 const shortening = 0.9
 
-pub fn grow(branching: Rule) -> Tree {
+pub fn grow(branching: Rule) -> Tree uses nothing {
   claim identical(result.branching, branching)
 
   var crown = Crown { wood: [], leaves: [Leaf { at: trunk_top, heading: 0.0 }], level: 0 }
