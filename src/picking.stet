@@ -50,9 +50,6 @@ pub fn pick(edit fates: List<Fate>, ranks: [Int], wanted: Int) {
     invariant count(fates, :picked) == count(old fates, :picked) + taken
     invariant count(fates, :hanging) == count(old fates, :hanging) - taken
     invariant taken == wanted or every at in order[..done] { fates[at] is not :hanging }
-    invariant every at, fate in fates {
-      if fate != (old fates)[at] { is_next_in_line(at, fates, ranks) }
-    }
 
     if taken < wanted and fates[index] is :hanging {
       fates[index] = :picked

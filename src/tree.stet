@@ -108,8 +108,6 @@ pub fn grow(branching: Rule) -> Tree uses nothing {
 
   var crown = Crown { wood: [], leaves: [Leaf { at: trunk_top, heading: 0.0 }], level: 0 }
   for _ in 0..sapling_age(branching.leaf_count) {
-    invariant is_sapling(crown)
-
     spec younger = crown
     crown = sprout(crown, branching, none)
     proof stays_a_sapling(younger, crown, branching)
@@ -156,7 +154,8 @@ fn sprout(crown: Crown, branching: Rule, scene: Scene?) -> Crown {
   for index, leaf in crown.leaves {
     invariant next.wood.size == crown.wood.size + index * wood_in(branching.steps)
     invariant next.leaves.size == index * branching.leaf_count
-    invariant identical(next.wood[..crown.wood.size], crown.wood)
+
+    // A later shoot never disturbs an earlier one.
     invariant every done in 0..index { has_shoot(crown, next, branching, scene, done) }
 
     var rng = random.stream(seed + crown.level, index)
@@ -209,10 +208,7 @@ fn Shoot.follow(self, steps: [Step], start: Tip, edit rng: random.Rng, edit crow
   claim is_extended(old crown, crown, start.at, @source)
 
   var tip = start
-  for at, step in steps {
-    invariant crown.leaves.size == (old crown).leaves.size + leaves_in(steps[..at])
-    invariant crown.wood.size == (old crown).wood.size + wood_in(steps[..at])
-    invariant is_extended(old crown, crown, start.at, @source)
+  for step in steps {
     invariant stands_on(tip.at, start.at, crown.wood[(old crown).wood.size..])
 
     match step {

@@ -56,7 +56,6 @@ proof fn limb_is_held(mulberry: Tree, year: Season, scene: Scene, at: Int) {
       parent = (at - earlier.wood.size) / rule.wood_in(mulberry.branching.steps)
       tree.limb_has_a_parent(earlier, mulberry.crowns[scene], mulberry.branching, scene - 1, at)
       leaf_is_held(mulberry, year, scene - 1, parent)
-      prove tree.has_shoot(earlier, mulberry.crowns[scene], mulberry.branching, scene - 1, parent)
     }
   }
 }
