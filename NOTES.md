@@ -13,13 +13,15 @@
 5. No worm starves while a leaf hangs, and the family picks no leaf that the worms don't need.
 6. The worms' hunger grows faster than the tree, whatever the rule.
 7. The scroll ends in cocoons or in pawned coats, never both, and a household that fed all its worms keeps its coats.
+8. The wash is paler than the ink and behind it, and can still be seen.
+9. The scenes stand side by side in order, and none is painted over another.
 
 ## Other rules that a user would notice
 - The same eggs and rule always make the same scroll. Shoots wander, and about half are mirrored, but the eggs never change their shapes.
 - The first scene's sapling has had the rule applied twice, or four times if the rule has only one or two leaves.
 - A leaf is a side bud: the shoot that replaces an `L` doesn't move the rest of its parent. Spaces in a rule are ignored.
 - A scene shows the tree after that stage's picking, so the leaves just picked are already pale.
-- The family picks the outermost leaves first, until the last stage, when it works outward from the lowest.
+- The family picks the outermost leaves first, until the last stage, when it works outward from the lowest. Chance shuffles leaves that are about as far out.
 - Whole leaves are picked, and what's left of one isn't kept. If leaves run short, as many worms as possible are fed in full, and the rest starve.
 - Zero eggs is allowed. It shows the unpicked tree, and ends in pawned coats.
 - The trays follow the number of eggs, so with 90 or fewer they don't reach the rafters. The share of them that's empty is the share of worms that have starved.

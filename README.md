@@ -27,12 +27,37 @@ A rule has at least one `F`, from one to four `L`s, and at most 60 symbols. If i
 A leaf is 1,000 bites. A worm needs 1 bite at its first stage, then 5, 25, 125 and 625. The eggs were bought on credit, at a cocoon for every two.
 
 ## What's proved
-- Every branch and leaf of the unpicked tree is given to the black or to the pale, exactly once. It's pale just if it is, or grew from, a leaf that was picked or lost.
+These hold for every rule that's accepted and any number of eggs, in a run that doesn't panic.
+
+**The tree**
+- The steps that the tree follows spell the rule that was written, less its spaces.
+- From one scene to the next, the unpicked tree keeps its old wood, and every leaf becomes one shoot with as many limbs as the rule has `F`s and as many leaves as it has `L`s. That shoot is joined to where its leaf hung, and is recorded as that leaf's.
+- So the leaves multiply by the rule's number of `L`s, and a worm's hunger multiplies by more.
+
+**The season**
+- Each leaf of the tree that's painted has one fate: hanging, picked or lost.
 - A leaf is lost exactly if it would have grown from one that was picked or lost, and only a leaf that isn't lost is picked.
 - Each worm that counts as fed had its fill of leaves picked at that stage. Only fed worms go on, and there are as many cocoons as were fed at the last stage.
 - No worm starves while a leaf hangs, and no whole leaf is picked to spare.
-- A worm's hunger grows faster than a tree with four leaves to a shoot.
+- No leaf is picked while one that's ranked before it in that scene is left hanging.
 - The ending is cocoons just if there are some, and they number at least half the eggs.
 
+**The ink**
+- Every branch and leaf of the unpicked tree is given to the black or to the pale, exactly once. It's pale just if it is, or grew from, a leaf that was picked or lost.
+- Nothing black floats: it's joined to the top of the trunk through black wood.
+
 ## What's only tested
-Reading the rule, growing the unpicked tree from it, tying each branch to the leaf that it grew from, the order of picking, the captions and all the painting are only tested. The tests compare the counts of wood, leaves and cocoons with a plain string-rewriting model. They also check that the SVG's black and pale are stroke for stroke the tree of a scroll with no eggs, that no black branch floats, and that every cocoon is painted. Indexes and sums that aren't proved safe are checked at run time.
+- **Which rules are refused.** The proofs would hold if a good rule were turned away.
+- **The shape of a shoot:** which way it sets out, its turns, lengths and mirroring, and which of its own limbs each part stands on. The sapling's size is only tested too.
+- **The ranks,** which put the outermost leaves first until the last stage. The proof takes them as they come.
+- **The numbers** of bites in a leaf and in a meal. A plain string-rewriting model checks the counts of wood, leaves and cocoons that they lead to.
+- **The captions and all the painting.** The proofs stop at the lists of black and pale marks, and at the choice of ending. Tests read the SVG back, and check that:
+  - each mark is painted in its place and its ink, and black and pale are stroke for stroke the tree of a scroll with no eggs
+  - the wash is behind the ink and far paler, but still darkens the silk
+  - the scenes stand side by side inside the brocade, each with its own words
+  - the child is on the highest living bough, the trays reach the rafters, and every cocoon has its own place
+- **The command:** its options, exit codes and saving.
+
+The tests work out positions and opacities from the SVG's text, and don't render it. So nothing checks how wide a caption runs in a viewer's font, or whether the figures and the landscape look right.
+
+Indexes and sums that aren't proved safe are checked at run time. So is that every number in the SVG is finite, that each leaf's rank fits an integer, and that the child has a limb to climb.

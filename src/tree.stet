@@ -32,6 +32,7 @@ pub data Mark { shape: Shape, source: LeafId? }
 // The whole tree in one scene. `level` is that of its leaves.
 pub data Crown { wood: List<Mark>, leaves: List<Leaf>, level: Int }
 
+// `branching` is the rule that it grew by.
 pub type Tree {
   pub readonly branching: ProofOnly<Rule>,
   pub readonly leaf_count: LeafCount,
