@@ -32,3 +32,10 @@ test "the highest bough is on the highest limb, whatever hangs above it" {
   leaf = Mark { shape: :leaf(Leaf { at: vec2(0.0, 9.0), heading: 0.0 }), source: none }
   expect view.highest_bough(wood + [leaf]) == view.on_silk(vec2(0.0, 5.0)) + vec2(0.0, 20.0)
 }
+
+test "on a limb that droops, the place to cling is near its base" {
+  view = View.of(tree.grow(rule.parse(rule.standard)), 4)
+  limb = Limb { from: vec2(0.0, 5.0), to: vec2(0.0, 1.0), from_level: 0.0, to_level: 1.0, bow: 0.0 }
+  expect view.highest_bough([Mark { shape: :limb(limb), source: none }])
+    == view.on_silk(limb.from) + vec2(0.0, 20.0)
+}
