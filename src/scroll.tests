@@ -303,3 +303,14 @@ test "the family is at the tree in every scene, and holds green leaves just if i
     expect has_heap == (0 < scene < first_unpicked)
   }
 }
+
+test "three leaves in a row are painted as three, and the picked one isn't under a living one" {
+  sapling = scenes(svg(600, "FLLL"))[0]
+  expect sapling.contains("1 leaf picked, 8 left")
+
+  [black_leaves, pale_leaves] = ["black", "pale"].map(class => {
+    Set.of(brushwork(sapling, class).filter(tag => tag.starts_with("use")))
+  }) else panic("there are two inks")
+
+  expect (black_leaves.size, pale_leaves.size) == (8, 1) and not black_leaves.has_any(pale_leaves)
+}
