@@ -314,3 +314,45 @@ test "three leaves in a row are painted as three, and the picked one isn't under
 
   expect (black_leaves.size, pale_leaves.size) == (8, 1) and not black_leaves.has_any(pale_leaves)
 }
+
+// Leaves on one tip point at least a turn apart, or share the circle evenly if they're too many for
+// that. A scroll with no eggs paints them all, in the tree's order, and others have the same
+// strokes.
+fn expect_no_leaf_to_hide_another(text: Str) {
+  crowns = tree.grow(rule.parse(text)).crowns
+  painted = daubs(svg(0, text))
+  for scene, crown in crowns {
+    var tips = Map<(u64, u64), List<F64>>()
+    for index, daub in tree_daubs(painted, scene, "black", "use") {
+      (at, way) = (crown.leaves[index].at, daub.outline[1] - daub.outline[0])
+      tips.get_or_insert((at.x.bits(), at.y.bits()), []).push(way.y.atan2(way.x).to_degrees())
+    }
+
+    for _, angles in tips {
+      var around = angles.sorted_by(angle => angle)
+      around.push(around[0] + 360.0)
+
+      // The SVG gives angles to a hundredth of a degree.
+      least = min(24.0, 360.0 / F64(angles.size)) - 0.02
+      for at in 1..around.size { expect around[at] - around[at - 1] > least }
+    }
+  }
+}
+
+test "whatever the rule, no leaf hides another on its tip" (
+  before: List<rule.Step>,
+  after: List<rule.Step>,
+) {
+  set_time_limit(120s)
+  expect_no_leaf_to_hide_another("{spell(before)}F{spell(after)}") catch :too_long | :no_leaves
+      | :too_many_leaves {
+    return
+  }
+}
+
+test "nor where leaves come full circle, meet from different shoots, or all share one tip" {
+  set_time_limit(120s)
+  expect_no_leaf_to_hide_another(
+    each(rule.standard, "FL{"+".repeat(15)}L", "[+L]F[+L][-L]", "LLLLF")
+  )
+}
