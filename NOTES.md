@@ -20,6 +20,7 @@
 - The same eggs and rule always make the same scroll. Shoots wander, and about half are mirrored, but the eggs never change their shapes.
 - The first scene's sapling has had the rule applied twice, or four times if the rule has only one or two leaves.
 - A leaf is a side bud: the shoot that replaces an `L` doesn't move the rest of its parent. Spaces in a rule are ignored.
+- Leaves on one tip are fanned out a turn apart, or evenly around it if there are more than 15. Their shoots still set out as the rule says. Neighboring leaves may overlap.
 - A scene shows the tree after that stage's picking, so the leaves just picked are already pale.
 - The family picks the outermost leaves first, until the last stage, when it works outward from the lowest. Chance shuffles leaves that are about as far out.
 - Whole leaves are picked, and what's left of one isn't kept. If leaves run short, as many worms as possible are fed in full, and the rest starve.

@@ -53,6 +53,7 @@ These hold for every rule that's accepted and any number of eggs, in a run that 
 - **The numbers** of bites in a leaf and in a meal. A plain string-rewriting model checks the counts of wood, leaves and cocoons that they lead to.
 - **The captions and all the painting.** The proofs stop at the lists of black and pale marks, and at the choice of ending. Tests read the SVG back, and check that:
   - each mark is painted in its place and its ink, and black and pale are stroke for stroke the tree of a scroll with no eggs
+  - leaves that share a tip point different ways, so none lies exactly under another there
   - the wash is behind the ink and far paler, but still darkens the silk
   - the scenes stand side by side inside the brocade, each with its own words
   - the child is on the highest living bough, the trays reach the rafters, and every cocoon has its own place

@@ -1,6 +1,6 @@
 // Paints the mulberry in one scene. The foot of its trunk is at (0, 0) on the silk.
 import markup
-import math { pi }
+import math { pi, tau }
 import vectors { vec2 }
 import ./brush { number }
 import ./ink { Inked }
@@ -8,6 +8,7 @@ import ./tree { Crown, Leaf, Limb, Mark, Point, Scene, Tree, scene_count }
 
 const max_height = 585.0
 const max_width = 860.0
+const turns_in_a_circle = 15
 
 // The old wood lengthens too, so the whole tree is drawn larger in each scene.
 const stature: [F64; scene_count] = [0.62, 0.7, 0.78, 0.88, 1.0]
@@ -17,7 +18,7 @@ const trunk_girths: [F64; scene_count] = [6.5, 8.5, 11.0, 13.5, 17.0]
 const twig_girths: [F64; scene_count] = [1.0, 0.8, 0.55, 0.4, 0.27]
 
 // Where the tree falls on the silk. It depends only on the unpicked tree. `left` and `right` are
-// how far the crown spreads from the trunk.
+// how far the crown spreads from the trunk. `leaf_headings` has one for each of the scene's leaves.
 pub data View {
   trunk_girth: F64,
   twig_girth: F64,
@@ -25,6 +26,7 @@ pub data View {
   trunk: F64,
   level: F64,
   leaf_size: F64,
+  leaf_headings: List<F64>,
   left: F64,
   right: F64,
 }
@@ -45,6 +47,7 @@ pub fn View.of(mulberry: Tree, scene: Scene) -> View {
     trunk,
     level: F64(crown.level),
     leaf_size,
+    leaf_headings: fanned_out(crown.leaves),
     left: leaf_size - leftmost.x * scale,
     right: leaf_size + rightmost.x * scale,
   }
@@ -58,6 +61,43 @@ fn bounds(crown: Crown) -> (Point, Point) {
   }
 
   (low, high)
+}
+
+// The way that each leaf is painted, so that none hides another on its tip.
+fn fanned_out(leaves: [Leaf]) -> List<F64> {
+  var headings = leaves.map(leaf => leaf.heading)
+  indexes = List.filled_by(leaves.size, index => index)
+  for _, on_tip in indexes.group_by(
+    index => (leaves[index].at.x.bits(), leaves[index].at.y.bits())
+  ) {
+    for at, heading in fan(on_tip.map(index => leaves[index].heading)) {
+      headings[on_tip[at]] = heading
+    }
+  }
+
+  headings
+}
+
+// The circle around a tip has a place for each turn of the rule's, or for each leaf if that's more.
+// A leaf takes the free place that's nearest its own heading.
+fn fan(headings: [F64]) -> List<F64> {
+  places = max(turns_in_a_circle, headings.size)
+  spacing = tau / F64(places)
+  var is_taken = List.filled(places, false), fanned = List<F64>()
+  for heading in headings {
+    own = ((heading - headings[0]) / spacing).round().to_int() else panic("a heading is finite")
+
+    // This tries 0, 1, -1, 2, -2 and so on.
+    var aside = 0
+    while is_taken[(own + aside).floor_mod(places)] {
+      aside = if aside > 0 { -aside } else { 1 - aside }
+    }
+
+    is_taken[(own + aside).floor_mod(places)] = true
+    fanned.push(headings[0] + spacing * F64(own + aside))
+  }
+
+  fanned
 }
 
 pub fn View.on_silk(self, point: Point) -> Point { vec2(point.x, -(point.y + @trunk)) * @scale }
@@ -100,7 +140,11 @@ fn View.wood(self, marks: [Mark]) -> List<Html> {
 }
 
 fn View.foliage(self, marks: [Mark]) -> List<Html> {
-  marks.filter_map(mark => if mark.shape is :leaf(leaf) { @leaf(leaf) } else { none })
+  marks.filter_map(mark => {
+    :leaf(leaf) = mark.shape else return none
+    id = mark.source else panic("a leaf's mark names that leaf")
+    @leaf(Leaf { ..leaf, heading: @leaf_headings[id.index] })
+  })
 }
 
 fn View.limb(self, limb: Limb) -> Html {

@@ -39,3 +39,9 @@ test "on a limb that droops, the place to cling is near its base" {
   expect view.highest_bough([Mark { shape: :limb(limb), source: none }])
     == view.on_silk(limb.from) + vec2(0.0, 20.0)
 }
+
+test "a leaf keeps its heading if it can, and otherwise steps aside by a turn" {
+  fanned = fan([10.0, 10.0, 10.0, 82.0, 58.0, 58.0].map(degrees => degrees.to_radians()))
+  expect fanned.map(heading => heading.to_degrees().round())
+    == [10.0, 34.0, -14.0, 82.0, 58.0, 106.0]
+}
