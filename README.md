@@ -30,7 +30,7 @@ A leaf is 1,000 bites. A worm needs 1 bite at its first stage, then 5, 25, 125 a
 These hold for every rule that's accepted and any number of eggs, in a run that doesn't panic.
 
 **The tree**
-- The steps that the tree follows spell the rule that was written, less its spaces.
+- The rule is read exactly as it was written, less its spaces.
 - From one scene to the next, the unpicked tree keeps its old wood, and every leaf becomes one shoot with as many limbs as the rule has `F`s and as many leaves as it has `L`s. That shoot is joined to where its leaf hung, and is recorded as that leaf's.
 - So the leaves multiply by the rule's number of `L`s, and a worm's hunger multiplies by more.
 
@@ -49,14 +49,14 @@ These hold for every rule that's accepted and any number of eggs, in a run that 
 ## What's only tested
 - **Which rules are refused.** The proofs would hold if a good rule were turned away.
 - **The shape of a shoot:** which way it sets out, its turns, lengths and mirroring, and which of its own limbs each part stands on. The sapling's size is only tested too.
-- **The ranks,** which put the outermost leaves first until the last stage. The proof takes them as they come.
+- **The ranks,** which put the highest and farthest leaves first until the last stage. The proof takes them as they come.
 - **The numbers** of bites in a leaf and in a meal. A plain string-rewriting model checks the counts of wood, leaves and cocoons that they lead to.
 - **The captions and all the painting.** The proofs stop at the lists of black and pale marks, and at the choice of ending. Tests read the SVG back, and check that:
   - each mark is painted in its place and its ink, and black and pale are stroke for stroke the tree of a scroll with no eggs
   - leaves that share a tip point different ways, so none lies exactly under another there
   - the wash is behind the ink and far paler, but still darkens the silk
   - the scenes stand side by side inside the brocade, each with its own words
-  - the child is on the highest living bough, the trays reach the rafters, and every cocoon has its own place
+  - the child is on the highest living bough, the trays reach the rafters if there are over 90 eggs, and every cocoon has its own place
 - **The command:** its options, exit codes and saving.
 
 The tests work out positions and opacities from the SVG's text, and don't render it. So nothing checks how wide a caption runs in a viewer's font, or whether the figures and the landscape look right.
