@@ -23,11 +23,11 @@ table usual_verse(scene: Scene) -> Str {
 }
 
 fn verse(stage: Stage, scene: Scene) -> Str {
-  if stage.worms == 0 {
+  if stage.kept() == 0 {
     "The house is quiet."
   } else if stage.picked() == 0 {
     "They lift their heads, and nothing comes."
-  } else if stage.fed < stage.worms {
+  } else if stage.starved() > 0 {
     "The last leaf, and still they are hungry."
   } else if not stage.fates.has(:hanging) {
     "The last leaf is just enough."
@@ -44,17 +44,22 @@ pub fn of_scene(year: Season, scene: Scene) -> Caption {
   if lost > 0 { tree_line.add(", {lost.with_commas()} never grew") }
 
   var worm_line = "{counted(stage.fed, "worm", "worms")} fed"
-  if stage.fed < stage.worms {
-    worm_line.add(", {(stage.worms - stage.fed).with_commas()} starved")
+  if stage.starved() > 0 { worm_line.add(", {stage.starved().with_commas()} starved") }
+
+  var tally: List<Text> = [tree_line, worm_line]
+  if stage.sold.worms > 0 {
+    price = counted(stage.sold.cocoons, "cocoon", "cocoons")
+    tally.push("{counted(stage.sold.worms, "worm", "worms")} sold for {price}")
   }
 
-  Caption { title: title(scene), verse: verse(stage, scene), tally: [tree_line, worm_line] }
+  Caption { title: title(scene), verse: verse(stage, scene), tally }
 }
 
 pub fn of_ending(year: Season) -> Caption {
+  has_sold = year.stages.any(stage => stage.sold.worms > 0)
   tally: List<Text> = [
     "{counted(year.cocoons(), "cocoon", "cocoons")} from {counted(year.eggs(), "egg", "eggs")}",
-    "{year.debt().with_commas()} owed for the eggs",
+    "{year.debt().with_commas()} {if has_sold { "still owed after the sale" } else { "owed for the eggs" }}",
   ]
 
   match year.ending() {
@@ -67,6 +72,8 @@ pub fn of_ending(year: Season) -> Caption {
       title: "The road to the pawnshop",
       verse: if year.eggs() == 0 {
         "No eggs, no silk, and rice must still be bought."
+      } else if year.stages.all(stage => stage.starved() == 0) {
+        "Not one went hungry, but too many were sold."
       } else {
         "The silk has failed. Winter is a long way off, they say."
       },

@@ -1,7 +1,8 @@
 import ./rule
+import ./selling { Sale }
 
-fn standard_season(eggs: season.Eggs) -> Season {
-  season.raise(eggs, tree.grow(rule.parse(rule.standard)))
+fn standard_season(eggs: season.Eggs, sale: Sale? = none) -> Season {
+  season.raise(eggs, tree.grow(rule.parse(rule.standard)), sale)
 }
 
 test "a caption accounts for every leaf and every worm" {
@@ -33,3 +34,23 @@ test "the ending sets the cocoons against the debt" {
 }
 
 expect of_ending(standard_season(0)).verse.starts_with("No eggs, no silk")
+
+test "a sale is told in its own scene, and the ending gives what's still owed" {
+  year = standard_season(800, Sale { scene: 3, count: 401 })
+  expect [0, 1, 2, 3, 4].map(scene => of_scene(year, scene).tally.size) == [2, 2, 2, 3, 2]
+  expect of_scene(year, 3).tally[1..] == ["399 worms fed", "401 worms sold for 133 cocoons"]
+  expect of_ending(year).tally == ["336 cocoons from 800 eggs", "267 still owed after the sale"]
+}
+
+test "a caption gives the worms that were really sold, even for nothing" {
+  (count, line) = each((1, "1 worm sold for 0 cocoons"), (9999, "2,400 worms sold for 600 cocoons"))
+  expect of_scene(standard_season(5000, Sale { scene: 2, count }), 2).tally[2] == line
+}
+
+test "no verse takes sold worms for hungry ones" {
+  (count, expected) =
+    each((700, "A few leaves. Who would miss them?"), (800, "The house is quiet."))
+  year = standard_season(800, Sale { scene: 1, count })
+  expect of_scene(year, 1).verse == expected
+  expect of_ending(year).verse == "Not one went hungry, but too many were sold."
+}

@@ -34,7 +34,8 @@ pub fn paint(year: Season, scene: Scene) -> List<Html> {
   for index in 0..trays {
     (rack, shelf) = tray_place(index, scene)
 
-    // The same share of the trays is empty as of the worms that have starved, rounded down.
+    // The share of trays that's empty is that of worms that have starved or been sold, rounded
+    // down.
     is_alive = i128(index) * year.eggs() < i128(trays) * year.stages[scene].fed
     at = vec2(172.0 - 57.0 * F64(rack), floor - 12.0 - 12.4 * F64(shelf))
     parts.push(placed(at, [if is_alive { full_tray(scene, index) } else { tray() }]))

@@ -1,9 +1,10 @@
 import ./rule
+import ./selling { Sale }
 import ./viewing
 
 // The trays in the house, and how many of them have worms.
-fn trays(eggs: season.Eggs, scene: Scene) -> (Int, Int) {
-  painting = Html.join(paint(season.raise(eggs, tree.grow(rule.parse(rule.standard))), scene))
+fn trays(eggs: season.Eggs, scene: Scene, sale: Sale? = none) -> (Int, Int) {
+  painting = Html.join(paint(season.raise(eggs, tree.grow(rule.parse(rule.standard)), sale), scene))
   (painting.text().count("class='tray'"), painting.text().count("class='worms'"))
 }
 
@@ -20,6 +21,11 @@ test "the trays of starved worms are empty" {
   expect trays(600, 4) == (33, 19)
   expect trays(Int.max_value(), 4) == (33, 0)
   expect trays(0, 4) == (0, 0)
+}
+
+test "so are those of sold worms, from the sale on" {
+  half = Sale { scene: 2, count: 150 }
+  expect [1, 2, 3, 4].map(scene => trays(300, scene, half)) == [(2, 2), (4, 2), (10, 5), (33, 17)]
 }
 
 test "each tray has a place of its own, and from 91 eggs up the last scene's reach the rafters" {

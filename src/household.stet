@@ -49,9 +49,9 @@ pub fn paint(stage: Stage, scene: Scene, yard: Yard) -> List<Html> {
   [grandmother(stage, scene, vec2(yard.house + 228.0, house.floor))] + outdoors
 }
 
-// She tends the worms, and mourns any that starve.
+// She tends the worms, and mourns any that starve, or an empty house.
 fn grandmother(stage: Stage, scene: Scene, at: Point) -> Html {
-  if stage.fed < stage.worms or stage.worms == 0 {
+  if stage.starved() > 0 or stage.kept() == 0 {
     figures.paint(:grandmother, at, :left, grieving)
   } else if scene == 0 {
     feather = outlined([(21, -33), (29, -31), (37, -22), (27, -26), (21, -33)], white)

@@ -1,20 +1,22 @@
-// mulberry EGGS [--rule RULE] [--out FILE]
+// mulberry EGGS [--rule RULE] [--sell STAGE:COUNT] [--out FILE]
 import cli
 import io
 import ./rule
 import ./scroll
 import ./season
+import ./selling { Sale }
 import ./tree
 
 // Paints an SVG handscroll of a mulberry that's picked to feed silkworms.
 data Options {
   eggs: season.Eggs,           // how many eggs the household hatches: try 300, 600 and 800
   rule: Text = rule.standard,  // the shoot that a leaf becomes: F wood, L leaf, + - turn, [ ] fork
+  sell: List<Text>,            // sell worms before a stage from 2 to 5, as STAGE:COUNT
   out: cli.File?,              // where to save the scroll, in place of printing it
-}
+} where sell.size <= 1, "--sell can be given only once"
 
 Options is cli.Cli {
-  eggs as "EGGS", rule as "-r --rule RULE", out as "-o --out FILE"
+  eggs as "EGGS", rule as "-r --rule RULE", sell as "--sell SALE", out as "-o --out FILE"
 }
 
 fn main() -> u8 {
@@ -23,8 +25,18 @@ fn main() -> u8 {
     return cli.report(cli.invalid("mulberry", problem.message))
   }
 
+  var sale: Sale? = none
+  if options.sell.first() is some(text) {
+    sale = selling.parse(text) else return cli.report(
+      cli.invalid(
+        "mulberry",
+        "--sell takes STAGE:COUNT, with a stage from 2 to 5 and a count of at least 1",
+      )
+    )
+  }
+
   mulberry = tree.grow(branching)
-  picture = scroll.paint(branching, mulberry, season.raise(options.eggs, mulberry))
+  picture = scroll.paint(branching, mulberry, season.raise(options.eggs, mulberry, sale))
   io.save_or_print(options.out?.path(), add => add(picture)) catch e {
     return io.report(1, "mulberry: {e}")
   }

@@ -45,3 +45,18 @@ test "a scroll that can't be saved is reported" with scenarios {
     expect result.exit_code == 1 and result.stderr.contains("no such file or folder")
   })
 }
+
+test "the sale that's given is the one that's painted" with scenarios {
+  with_tool(() => {
+    expect run_command("800 --sell 4:401").stdout.contains("401 worms sold for 133 cocoons")
+  })
+}
+
+test "a bad sale is refused by name, and nothing is written" with scenarios {
+  value = each("1:100", "6:1", "3:0", "-3:1", "3", "Best", "", "2:5 --sell 3:5")
+  with_tool(() => {
+    refused = run_command("800 -o scroll.svg --sell {value}")
+    expect refused.exit_code == 2 and refused.stdout == "" and refused.stderr.contains("--sell")
+    expect read_file("scroll.svg") is none
+  })
+}

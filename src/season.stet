@@ -1,6 +1,7 @@
-// One season of silkworms. At each stage the family picks and feeds, and then the tree grows.
+// A silkworm season. At each stage the family may sell, then picks and feeds, and the tree grows.
 import ./picking { Fate, count }
 import ./rule
+import ./selling { Deal, Sale }
 import ./tree { Scene, Tree, scene_count }
 
 pub const bites_per_leaf = 1000
@@ -22,15 +23,20 @@ pub proof fn hunger_outgrows(mulberry: Tree, scene: Scene) {
     > appetites[scene - 1] * mulberry.crowns[scene].leaves.size
 }
 
-// `worms` began the stage, and `fed` of them ate their fill. The others starved. `fates` is the
-// tree after the picking, leaf by leaf.
-pub data Stage { worms: Int, fed: Int, fates: List<Fate> }
+// `worms` began the stage. Some may have been sold, `fed` of the rest ate their fill, and the
+// others starved. `fates` is the tree after the picking, leaf by leaf.
+pub data Stage { worms: Int, sold: Deal, fed: Int, fates: List<Fate> }
+
+// The worms that there were to feed.
+pub fn Stage.kept(self) -> Int { @worms - @sold.worms }
+
+pub fn Stage.starved(self) -> Int { @kept() - @fed }
 
 pub fn Stage.picked(self) -> Int { count(@fates, :picked) }
 
 // Each worm that was fed had its fill of leaves that were picked at this stage.
 spec fn is_fed_from_the_tree(stage: Stage, appetite: Int) -> Bool {
-  0 <= stage.fed <= stage.worms
+  0 <= stage.fed <= stage.worms - stage.sold.worms
     and stage.fed * appetite <= bites_per_leaf * stage.fates.count(fate => fate == :picked)
 }
 
@@ -39,7 +45,8 @@ spec fn is_fed_from_the_tree(stage: Stage, appetite: Int) -> Bool {
 spec fn wastes_nothing(stage: Stage, appetite: Int) -> Bool {
   spare = bites_per_leaf * stage.fates.count(fate => fate == :picked) - stage.fed * appetite
   spare < bites_per_leaf
-    and (stage.fed == stage.worms or (spare < appetite and not stage.fates.has(:hanging)))
+    and (stage.fed == stage.worms - stage.sold.worms
+      or (spare < appetite and not stage.fates.has(:hanging)))
 }
 
 spec fn is_picked_in_order(stage: Stage, ranks: [Int]) -> Bool {
@@ -60,6 +67,7 @@ spec fn follows(earlier: Stage, later: Stage, leaf_count: rule.LeafCount) -> Boo
 
 pub type Season { pub readonly stages: List<Stage> }
   claim @stages.size == scene_count
+  claim every stage in @stages { stage.sold.cocoons >= 0 }
 
 // Each leaf of this tree has one fate. None of the sapling's is lost, and each later stage follows
 // from the one before.
@@ -73,7 +81,7 @@ pub spec fn Season.was_raised_on(self, mulberry: Tree) -> Bool {
     }
 }
 
-pub fn raise(eggs: Eggs, mulberry: Tree) -> Season uses nothing {
+pub fn raise(eggs: Eggs, mulberry: Tree, sale: Sale? = none) -> Season uses nothing {
   claim result.stages[0].worms == eggs and result.was_raised_on(mulberry)
   claim result.eggs() == eggs and result.cocoons() == result.stages[scene_count - 1].fed
   claim every scene in 0..scene_count {
@@ -91,27 +99,27 @@ pub fn raise(eggs: Eggs, mulberry: Tree) -> Season uses nothing {
   claim every stage in result.stages { result.cocoons() <= stage.fed }
   claim result.cocoons() * 781 <= bites_per_leaf * result.stages.sum(stage => stage.picked())
 
-  first = feed(eggs, List.filled(mulberry.crowns[0].leaves.size, :hanging), mulberry, 0)
-  second = next_stage(first, mulberry, 1)
-  third = next_stage(second, mulberry, 2)
-  fourth = next_stage(third, mulberry, 3)
-  fifth = next_stage(fourth, mulberry, 4)
+  first = feed(eggs, sale, List.filled(mulberry.crowns[0].leaves.size, :hanging), mulberry, 0)
+  second = next_stage(first, sale, mulberry, 1)
+  third = next_stage(second, sale, mulberry, 2)
+  fourth = next_stage(third, sale, mulberry, 3)
+  fifth = next_stage(fourth, sale, mulberry, 4)
   Season { stages: [first, second, third, fourth, fifth] }
 }
 
-fn next_stage(earlier: Stage, mulberry: Tree, scene: Scene) -> Stage {
+fn next_stage(earlier: Stage, sale: Sale?, mulberry: Tree, scene: Scene) -> Stage {
   proved require earlier.fed >= 0, scene > 0
   proved require earlier.fates.size == mulberry.crowns[scene - 1].leaves.size
   claim follows(earlier, result, mulberry.leaf_count)
   claim is_fed_from_the_tree(result, appetites[scene]) and wastes_nothing(result, appetites[scene])
   claim is_picked_in_order(result, picking.ranks(mulberry.crowns[scene].leaves, scene))
 
-  feed(earlier.fed, picking.regrow(earlier.fates, mulberry.leaf_count), mulberry, scene)
+  feed(earlier.fed, sale, picking.regrow(earlier.fates, mulberry.leaf_count), mulberry, scene)
 }
 
 // If leaves run short, the family fills as many worms as it can, since a half-fed one spins
 // nothing.
-fn feed(worms: Int, grown: [Fate], mulberry: Tree, scene: Scene) -> Stage {
+fn feed(worms: Int, sale: Sale?, grown: [Fate], mulberry: Tree, scene: Scene) -> Stage {
   proved require worms >= 0, not grown.has(:picked)
   proved require grown.size == mulberry.crowns[scene].leaves.size
   claim result.worms == worms and result.fates.size == grown.size
@@ -120,24 +128,28 @@ fn feed(worms: Int, grown: [Fate], mulberry: Tree, scene: Scene) -> Stage {
   claim is_picked_in_order(result, picking.ranks(mulberry.crowns[scene].leaves, scene))
 
   appetite = appetites[scene]
-  fed = min(worms, count(grown, :hanging) * bites_per_leaf / appetite)
+  sold = selling.deal(sale, scene, worms)
+  fed = min(worms - sold.worms, count(grown, :hanging) * bites_per_leaf / appetite)
   var fates = copy grown
   ranks = picking.ranks(mulberry.crowns[scene].leaves, scene)
   picking.pick(edit fates, ranks, (fed * appetite).ceil_div(bites_per_leaf))
-  Stage { worms, fed, fates }
+  Stage { worms, sold, fed, fates }
 }
 
 pub fn Season.eggs(self) -> Int { @stages[0].worms }
 
 pub fn Season.cocoons(self) -> Int { @stages[scene_count - 1].fed }
 
-// The eggs were bought on credit, at a cocoon for every two.
-pub fn Season.debt(self) -> Int { @eggs().ceil_div(2) }
+// The cocoons that the sale was worth.
+pub fn Season.earnings(self) -> Int { @stages.sum(stage => stage.sold.cocoons) }
+
+// What's still owed after any sale. The eggs were bought on credit, at a cocoon for every two.
+pub fn Season.debt(self) -> Int { @eggs().ceil_div(2) - @earnings() }
 
 pub type Ending = cocoons | pawned_coats
 
 pub fn Season.ending(self) -> Ending {
-  claim (result is :cocoons) == (@cocoons() > 0 and 2 * @cocoons() >= @eggs())
+  claim (result is :cocoons) == (@cocoons() > 0 and 2 * (@cocoons() + @earnings()) >= @eggs())
 
   // A household that brought all its worms through never loses its coats.
   claim if @cocoons() == @eggs() and @eggs() > 0 { result is :cocoons }

@@ -1,4 +1,6 @@
-fn standard_season(eggs: Eggs) -> Season { raise(eggs, tree.grow(rule.parse(rule.standard))) }
+fn standard_season(eggs: Eggs, sale: Sale? = none) -> Season {
+  raise(eggs, tree.grow(rule.parse(rule.standard)), sale)
+}
 
 fn pickings(season: Season) -> List<Int> { season.stages.map(stage => stage.picked()) }
 
@@ -43,6 +45,25 @@ test "the most eggs that can be counted strip the sapling" {
   season = standard_season(Int.max_value())
   expect survivors(season) == [9000, 0, 0, 0, 0]
   expect season.debt() == 1 << 62 and season.ending() == :pawned_coats
+}
+
+test "sold worms eat nothing more, so a sale can save the coats" {
+  season = standard_season(800, Sale { scene: 3, count: 401 })
+  expect pickings(season) == [1, 4, 20, 50, 210]
+  expect survivors(season) == [800, 800, 800, 399, 336]
+  expect season.stages.map(stage => stage.starved()) == [0, 0, 0, 0, 63]
+  expect season.debt() == 267 and season.ending() == :cocoons
+}
+
+test "selling one too many costs the coats, though no worm starved" {
+  (sold, ending) = each((187, Ending.cocoons), (188, Ending.pawned_coats))
+  season = standard_season(300, Sale { scene: 1, count: sold })
+  expect season.cocoons() == 300 - sold and season.debt() == 113 and season.ending() == ending
+}
+
+test "with no cocoon the coats go, even if nothing is owed" {
+  season = standard_season(300, Sale { scene: 4, count: 300 })
+  expect season.debt() == 0 and season.ending() == :pawned_coats
 }
 
 // How far the leaves with this fate are from the top of the trunk, on average.

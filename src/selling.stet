@@ -1,0 +1,44 @@
+// The terms on which a neighbor buys worms, once in a season.
+import ./tree { Scene, scene_count }
+
+// Nobody buys hatchlings.
+pub type SaleScene = Int where 1 <= it < scene_count
+pub type Count = Int where it >= 1
+
+// An offer of `count` worms, just before a scene's picking.
+pub data Sale { scene: SaleScene, count: Count }
+
+// The worms that changed hands at one stage, and the cocoons that they took off the debt.
+pub data Deal { worms: Int = 0, cocoons: Int = 0 }
+
+table worms_per_cocoon(scene: SaleScene) -> Int {
+  1 => 5
+  2 => 4
+  3 => 3
+  4 => 2
+}
+
+// What the season's sale comes to in this scene.
+pub fn deal(sale: Sale?, scene: Scene, alive: Int) -> Deal {
+  if sale is some(offer) and offer.scene == scene {
+    worms = min(offer.count, alive)
+    Deal { worms, cocoons: worms / worms_per_cocoon(offer.scene) }
+  } else {
+    Deal {}
+  }
+}
+
+// Reads STAGE:COUNT. Stages count from 1, and scenes from 0.
+pub fn parse(text: Str) -> Sale? {
+  (stage, some(count)) = text.cut(':') else return none
+  Sale {
+    scene: try SaleScene.of((try whole_number(stage)) - 1),
+    count: try Count.of(try whole_number(count)),
+  }
+}
+
+// A number too large for an Int is read as the largest, since either would sell every worm.
+fn whole_number(digits: Str) -> Int? {
+  if digits.is_empty() or not digits.bytes.all(byte => byte.is_digit()) { return none }
+  digits.to_int() else Int.max_value()
+}
