@@ -38,7 +38,7 @@ fn verse(stage: Stage, scene: Scene) -> Str {
 
 pub fn of_scene(year: Season, scene: Scene) -> Caption {
   stage = year.stages[scene]
-  (hanging, lost) = (picking.count(stage.fates, :hanging), picking.count(stage.fates, :lost))
+  (hanging, lost) = (stage.left(), picking.count(stage.fates, :lost))
 
   var tree_line = "{counted(stage.picked(), "leaf", "leaves")} picked, {hanging.with_commas()} left"
   if lost > 0 { tree_line.add(", {lost.with_commas()} never grew") }

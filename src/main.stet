@@ -1,6 +1,7 @@
-// mulberry EGGS [--rule RULE] [--sell STAGE:COUNT] [--out FILE]
+// mulberry EGGS [--rule RULE] [--sell STAGE:COUNT] [--account] [--out FILE]
 import cli
 import io
+import ./account
 import ./rule
 import ./scroll
 import ./season
@@ -12,7 +13,8 @@ data Options {
   eggs: season.Eggs,           // how many eggs the household hatches: try 300, 600 and 800
   rule: Text = rule.standard,  // the shoot that a leaf becomes: F wood, L leaf, + - turn, [ ] fork
   sell: List<Text>,            // sell worms before a stage from 2 to 5, as STAGE:COUNT
-  out: cli.File?,              // where to save the scroll, in place of printing it
+  account: Bool,               // give the season's numbers as text, in place of the scroll
+  out: cli.File?,              // where to save the scroll or the account, in place of printing it
 } where sell.size <= 1, "--sell can be given only once"
 
 Options is cli.Cli {
@@ -36,8 +38,14 @@ fn main() -> u8 {
   }
 
   mulberry = tree.grow(branching)
-  picture = scroll.paint(branching, mulberry, season.raise(options.eggs, mulberry, sale))
-  io.save_or_print(options.out?.path(), add => add(picture)) catch e {
+  year = season.raise(options.eggs, mulberry, sale)
+  output = if options.account {
+    account.write(year)
+  } else {
+    scroll.paint(branching, mulberry, year)
+  }
+
+  io.save_or_print(options.out?.path(), add => add(output)) catch e {
     return io.report(1, "mulberry: {e}")
   }
 

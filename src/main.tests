@@ -60,3 +60,68 @@ test "a bad sale is refused by name, and nothing is written" with scenarios {
     expect read_file("scroll.svg") is none
   })
 }
+
+// The account is these lines, whether it's printed or saved.
+fn expect_account(arguments: Str, lines: Str) {
+  with_tool(() => {
+    expect run_command("{arguments} --account") == CommandResult { stdout: "{lines}\n" }
+    expect run_command("{arguments} --account -o season.txt") == CommandResult {}
+    expect read_file("season.txt") == "{lines}\n"
+  })
+}
+
+test "the account of a season with no sale" with scenarios {
+  expect_account(
+    "800",
+    """
+      stage 1: sold 0, fed 800, starved 0, picked 1, left 8, cost 81
+      stage 2: sold 0, fed 800, starved 0, picked 4, left 20, cost 108
+      stage 3: sold 0, fed 800, starved 0, picked 20, left 40, cost 180
+      stage 4: sold 0, fed 800, starved 0, picked 100, left 20, cost 300
+      stage 5: sold 0, fed 96, starved 704, picked 60, left 0, cost 60
+      cocoons 96, owed 400: coats pawned
+      """,
+  )
+}
+
+test "the account of a sale that saves the coats" with scenarios {
+  expect_account(
+    "800 --sell 4:401",
+    """
+      stage 1: sold 0, fed 800, starved 0, picked 1, left 8, cost 81
+      stage 2: sold 0, fed 800, starved 0, picked 4, left 20, cost 108
+      stage 3: sold 0, fed 800, starved 0, picked 20, left 40, cost 180
+      stage 4: sold 401, fed 399, starved 0, picked 50, left 70, cost 150
+      stage 5: sold 0, fed 336, starved 63, picked 210, left 0, cost 210
+      cocoons 336, owed 267: coats kept
+      """,
+  )
+}
+
+test "the account of a sale of too many" with scenarios {
+  expect_account(
+    "800 --sell 2:700",
+    """
+      stage 1: sold 0, fed 800, starved 0, picked 1, left 8, cost 81
+      stage 2: sold 700, fed 100, starved 0, picked 1, left 23, cost 27
+      stage 3: sold 0, fed 100, starved 0, picked 3, left 66, cost 27
+      stage 4: sold 0, fed 100, starved 0, picked 13, left 185, cost 39
+      stage 5: sold 0, fed 100, starved 0, picked 63, left 492, cost 63
+      cocoons 100, owed 260: coats pawned
+      """,
+  )
+}
+
+test "the account of an offer of more worms than are alive" with scenarios {
+  expect_account(
+    "5000 --sell 3:9999",
+    """
+      stage 1: sold 0, fed 5000, starved 0, picked 5, left 4, cost 405
+      stage 2: sold 0, fed 2400, starved 2600, picked 12, left 0, cost 324
+      stage 3: sold 2400, fed 0, starved 0, picked 0, left 0, cost 0
+      stage 4: sold 0, fed 0, starved 0, picked 0, left 0, cost 0
+      stage 5: sold 0, fed 0, starved 0, picked 0, left 0, cost 0
+      cocoons 0, owed 1900: coats pawned
+      """,
+  )
+}

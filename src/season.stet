@@ -34,6 +34,8 @@ pub fn Stage.starved(self) -> Int { @kept() - @fed }
 
 pub fn Stage.picked(self) -> Int { count(@fates, :picked) }
 
+pub fn Stage.left(self) -> Int { count(@fates, :hanging) }
+
 // Each worm that was fed had its fill of leaves that were picked at this stage.
 spec fn is_fed_from_the_tree(stage: Stage, appetite: Int) -> Bool {
   0 <= stage.fed <= stage.worms - stage.sold.worms
@@ -139,6 +141,12 @@ fn feed(worms: Int, sale: Sale?, grown: [Fate], mulberry: Tree, scene: Scene) ->
 pub fn Season.eggs(self) -> Int { @stages[0].worms }
 
 pub fn Season.cocoons(self) -> Int { @stages[scene_count - 1].fed }
+
+// How many of the unpicked tree's last leaves a scene's picking took or cancelled. Each of that
+// scene's leaves would have grown into an equal share of them.
+pub fn Season.cost(self, scene: Scene) -> Int {
+  @stages[scene].picked() * (@stages[scene_count - 1].fates.size / @stages[scene].fates.size)
+}
 
 // The cocoons that the sale was worth.
 pub fn Season.earnings(self) -> Int { @stages.sum(stage => stage.sold.cocoons) }
