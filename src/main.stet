@@ -1,7 +1,8 @@
-// mulberry EGGS [--rule RULE] [--sell STAGE:COUNT] [--account] [--out FILE]
+// mulberry EGGS [--rule RULE] [--sell STAGE:COUNT|best] [--account] [--out FILE]
 import cli
 import io
 import ./account
+import ./bargain
 import ./rule
 import ./scroll
 import ./season
@@ -12,7 +13,7 @@ import ./tree
 data Options {
   eggs: season.Eggs,           // how many eggs the household hatches: try 300, 600 and 800
   rule: Text = rule.standard,  // the shoot that a leaf becomes: F wood, L leaf, + - turn, [ ] fork
-  sell: List<Text>,            // sell worms before a stage from 2 to 5, as STAGE:COUNT
+  sell: List<Text>,            // sell worms before a stage from 2 to 5: STAGE:COUNT, or best
   account: Bool,               // give the season's numbers as text, in place of the scroll
   out: cli.File?,              // where to save the scroll or the account, in place of printing it
 } where sell.size <= 1, "--sell can be given only once"
@@ -21,23 +22,22 @@ Options is cli.Cli {
   eggs as "EGGS", rule as "-r --rule RULE", sell as "--sell SALE", out as "-o --out FILE"
 }
 
+const bad_sale: LogLine =
+  "--sell takes best or STAGE:COUNT, with a stage from 2 to 5 and a count of at least 1"
+
 fn main() -> u8 {
   options = cli.read<Options>("mulberry") catch e { return cli.report(e) }
   branching = rule.parse(options.rule) catch problem {
     return cli.report(cli.invalid("mulberry", problem.message))
   }
 
-  var sale: Sale? = none
-  if options.sell.first() is some(text) {
-    sale = selling.parse(text) else return cli.report(
-      cli.invalid(
-        "mulberry",
-        "--sell takes STAGE:COUNT, with a stage from 2 to 5 and a count of at least 1",
-      )
-    )
+  mulberry = tree.grow(branching)
+  sale: Sale? = match options.sell.first() {
+    none => none
+    some("best") => bargain.best(options.eggs, mulberry)
+    some(text) => selling.parse(text) else return cli.report(cli.invalid("mulberry", bad_sale))
   }
 
-  mulberry = tree.grow(branching)
   year = season.raise(options.eggs, mulberry, sale)
   output = if options.account {
     account.write(year)

@@ -125,3 +125,45 @@ test "the account of an offer of more worms than are alive" with scenarios {
       """,
   )
 }
+
+test "the best sale is none if it would gain nothing" with scenarios {
+  expect_account(
+    "457 --sell best",
+    """
+      stage 1: sold 0, fed 457, starved 0, picked 1, left 8, cost 81
+      stage 2: sold 0, fed 457, starved 0, picked 3, left 21, cost 81
+      stage 3: sold 0, fed 457, starved 0, picked 12, left 51, cost 108
+      stage 4: sold 0, fed 457, starved 0, picked 58, left 95, cost 174
+      stage 5: sold 0, fed 456, starved 1, picked 285, left 0, cost 285
+      cocoons 456, owed 229: coats kept
+      """,
+  )
+}
+
+test "the best sale may be an early one" with scenarios {
+  expect_account(
+    "2500 --rule F[++L]F[--L]F[+L]-L --sell best",
+    """
+      stage 1: sold 0, fed 2500, starved 0, picked 3, left 13, cost 768
+      stage 2: sold 700, fed 1800, starved 0, picked 9, left 43, cost 576
+      stage 3: sold 0, fed 1800, starved 0, picked 45, left 127, cost 720
+      stage 4: sold 0, fed 1800, starved 0, picked 225, left 283, cost 900
+      stage 5: sold 0, fed 1800, starved 0, picked 1125, left 7, cost 1125
+      cocoons 1800, owed 1110: coats kept
+      """,
+  )
+}
+
+test "the best sale may still lose the coats" with scenarios {
+  expect_account(
+    "700 --rule F[+L]-L --sell best",
+    """
+      stage 1: sold 0, fed 700, starved 0, picked 1, left 15, cost 16
+      stage 2: sold 0, fed 700, starved 0, picked 4, left 26, cost 32
+      stage 3: sold 0, fed 700, starved 0, picked 18, left 34, cost 72
+      stage 4: sold 546, fed 154, starved 0, picked 20, left 48, cost 40
+      stage 5: sold 0, fed 153, starved 1, picked 96, left 0, cost 96
+      cocoons 153, owed 168: coats pawned
+      """,
+  )
+}

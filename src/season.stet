@@ -119,8 +119,6 @@ fn next_stage(earlier: Stage, sale: Sale?, mulberry: Tree, scene: Scene) -> Stag
   feed(earlier.fed, sale, picking.regrow(earlier.fates, mulberry.leaf_count), mulberry, scene)
 }
 
-// If leaves run short, the family fills as many worms as it can, since a half-fed one spins
-// nothing.
 fn feed(worms: Int, sale: Sale?, grown: [Fate], mulberry: Tree, scene: Scene) -> Stage {
   proved require worms >= 0, not grown.has(:picked)
   proved require grown.size == mulberry.crowns[scene].leaves.size
@@ -129,13 +127,23 @@ fn feed(worms: Int, sale: Sale?, grown: [Fate], mulberry: Tree, scene: Scene) ->
   claim is_fed_from_the_tree(result, appetites[scene]) and wastes_nothing(result, appetites[scene])
   claim is_picked_in_order(result, picking.ranks(mulberry.crowns[scene].leaves, scene))
 
-  appetite = appetites[scene]
   sold = selling.deal(sale, scene, worms)
-  fed = min(worms - sold.worms, count(grown, :hanging) * bites_per_leaf / appetite)
+  eaten = meal(worms - sold.worms, count(grown, :hanging), scene)
   var fates = copy grown
   ranks = picking.ranks(mulberry.crowns[scene].leaves, scene)
-  picking.pick(edit fates, ranks, (fed * appetite).ceil_div(bites_per_leaf))
-  Stage { worms, sold, fed, fates }
+  picking.pick(edit fates, ranks, eaten.leaves)
+  Stage { worms, sold, fed: eaten.fed, fates }
+}
+
+// The worms that eat their fill at a stage, and the leaves that are picked for them.
+pub data Meal { fed: Int, leaves: Int }
+
+// If leaves run short, the family fills as many worms as it can, since a half-fed one spins
+// nothing.
+pub fn meal(worms: Int, hanging: Int, scene: Scene) -> Meal {
+  appetite = appetites[scene]
+  fed = min(worms, hanging * bites_per_leaf / appetite)
+  Meal { fed, leaves: (fed * appetite).ceil_div(bites_per_leaf) }
 }
 
 pub fn Season.eggs(self) -> Int { @stages[0].worms }

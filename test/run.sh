@@ -24,3 +24,7 @@ grep -q '1,800 cocoons from 1,800 eggs' largest.svg
 "$PROGRAM" 9223372036854775807 --rule "$largest" -o largest.svg
 grep -q 'The road to the pawnshop' largest.svg
 [ "$(tail -n 1 largest.svg | tail -c 7)" = '</svg>' ]
+
+# The longest search for the best sale takes under a second, of the processor's own time.
+(ulimit -t 1; "$PROGRAM" 9223372036854775807 --rule "$largest" --sell best --account > account)
+grep -q '^stage 2: sold 16000,' account
