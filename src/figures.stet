@@ -9,6 +9,7 @@ pub table Person | size: F64 | jacket: Str | below: Str | hair: Str {
   mother         | 1.14      | "#f1e8d0"   | "#6f908a"  | brush.black
   father         | 1.2       | "#6f8496"   | "#e9dfc4"  | brush.black
   child          | 0.8       | cinnabar    | "#f1e8d0"  | brush.black
+  neighbor       | 1.2       | "#6d4468"   | "#4a4540"  | brush.black
 }
 
 pub type Facing = left | right
@@ -120,11 +121,19 @@ fn jacket(person: Person, pose: Pose) -> List<Html> {
 }
 
 fn head(person: Person, pose: Pose) -> Html {
-  knot: Html = match person {
+  tuft: Html = match person {
     :grandmother => "<circle cx='-5' cy='-8' r='2.5'/>"
     :mother => "<ellipse cx='-2.5' cy='-12.3' rx='3.4' ry='2.7'/><path d='M-8-11 3-14' stroke='{cinnabar}' stroke-width='.8'/>"
     :father => "<path d='M-3.4-10C-4-15.5 1.5-15.5 1-10ZM-3-11Q-7-10-8.5-5Q-6-9-3-10Z'/>"
     :child => "<circle cx='-3.5' cy='-11' r='2'/><circle cx='2' cy='-11.8' r='2'/>"
+    :neighbor => "<path d='M1.5-2.2 4.8-3Q5.5 1 4.6 4.5Q2 1.5 1.5-2.2Z'/>"
+  }
+
+  // Nobody in the family has a beard or a hat.
+  hat: Html = if person is :neighbor {
+    "<path class='hat' d='M-14-7Q-5-11 0-17Q5-11 14-7Q0-8.5-14-7Z' fill='{brush.straw}'/>"
+  } else {
+    ""
   }
 
   scale = if person is :child { 1.25 } else { 1.0 }
@@ -134,8 +143,8 @@ fn head(person: Person, pose: Pose) -> Html {
       """
         <g transform='rotate({number(pose.gaze)})' stroke='{brush.black}' stroke-width='.45'>
         <path d='M-2 .5V-2.5C-7-6-4-10.5 .5-10.5C4-10.5 5-8 4.8-6L5.7-4.3 4.6-3.9Q4.5-1 2-1.2V.8Z' fill='{skin}'/>
-        <g fill='{person.hair}'>{knot}<path d='M4.4-8.3C2.5-12.5-5.5-11.5-5-5.5Q-4.5-3-2-2.3L-.5-6Q1.5-8.5 4.4-8.3Z'/></g>
-        <path d='M2.3-6.1h1.5' stroke-width='.7'/></g>
+        <g fill='{person.hair}'>{tuft}<path d='M4.4-8.3C2.5-12.5-5.5-11.5-5-5.5Q-4.5-3-2-2.3L-.5-6Q1.5-8.5 4.4-8.3Z'/></g>
+        <path d='M2.3-6.1h1.5' stroke-width='.7'/>{hat}</g>
         """,
     ],
     scale,

@@ -52,8 +52,8 @@ pub fn tray() -> Html {
   "<g class='tray'>{rim}{line([(-22, -0.6), (0, 0), (22, -0.6)], 0.4)}</g>"
 }
 
-// The worms hatch black, and turn white as they grow.
-fn full_tray(scene: Scene, index: Int) -> Html {
+// The worms hatch black, and turn white as they grow. `bedding` is the color of what they lie on.
+pub fn full_tray(scene: Scene, index: Int, bedding: Str = leaf_green) -> Html {
   size = 0.8 + 0.55 * F64(scene)
   var worms = List<Html>()
   for worm in 0..5 {
@@ -67,8 +67,8 @@ fn full_tray(scene: Scene, index: Int) -> Html {
     )
   }
 
-  leaves = wash([(-23, -3), (-17, -6.5), (-6, -6), (4, -7), (17, -6.2), (23, -3)], leaf_green)
-  "<g class='worms'>{leaves}<g fill='{if scene == 0 { brush.black } else { white }}'>{worms}</g></g>{tray()}"
+  bed = wash([(-23, -3), (-17, -6.5), (-6, -6), (4, -7), (17, -6.2), (23, -3)], bedding)
+  "<g class='worms'>{bed}<g fill='{if scene == 0 { brush.black } else { white }}'>{worms}</g></g>{tray()}"
 }
 
 // A piece of squared timber.

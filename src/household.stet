@@ -46,7 +46,34 @@ pub fn paint(stage: Stage, scene: Scene, yard: Yard) -> List<Html> {
     2 | 3 => with_ladder(scene, yard)
   }
 
-  [grandmother(stage, scene, vec2(yard.house + 228.0, house.floor))] + outdoors
+  var people = [grandmother(stage, scene, vec2(yard.house + 228.0, house.floor))] + outdoors
+  if stage.sold.worms > 0 { people.push(neighbor(scene, vec2(yard.house + 24.0, 69.0))) }
+  people
+}
+
+// He passes in front of the house, with his back to the family. The worms travel on his own cloth,
+// since they were sold before the picking.
+fn neighbor(scene: Scene, at: Point) -> Html {
+  var load = yoke()
+  for x in [-29.0, 31.0] {
+    load.push(
+      line(
+        [(x - 14.0, -16), (x - 12.0, -32), (x, -48), (x, -48), (x + 12.0, -32), (x + 14.0, -16)],
+        0.6,
+      )
+    )
+    for tray in 0..2 {
+      load.push(
+        placed(
+          vec2(x, -15.0 - 8.0 * F64(tray)),
+          [house.full_tray(scene, tray, figures.Person.neighbor.jacket)],
+          0.62,
+        )
+      )
+    }
+  }
+
+  figures.paint(:neighbor, at, :left, carrying, load)
 }
 
 // She tends the worms, and mourns any that starve, or an empty house.

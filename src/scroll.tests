@@ -1,11 +1,12 @@
 import ./season { Eggs }
+import ./selling { Sale }
 import ./spelling { spell }
 import ./viewing { Daub, Pixel, darkness, daubs }
 
-fn svg(eggs: Eggs, text: Str = rule.standard) -> Text {
+fn svg(eggs: Eggs, text: Str = rule.standard, sale: Sale? = none) -> Text {
   branching = rule.parse(text)
   mulberry = tree.grow(branching)
-  paint(branching, mulberry, season.raise(eggs, mulberry))
+  paint(branching, mulberry, season.raise(eggs, mulberry, sale))
 }
 
 fn scenes(picture: Str) -> List<Str> {
@@ -65,12 +66,13 @@ test "no green leaf is in a basket or a tray, in a scene where none was picked" 
   for scene in scenes(svg(eggs))[first_unpicked..] { expect not scene.contains(brush.leaf_green) }
 }
 
-test "any rule and any number of eggs make a whole scroll, with one ending" (
+test "any rule, eggs and sale make a whole scroll, with one ending" (
   steps: List<rule.Step>,
   eggs: Eggs,
+  sale: Sale?,
 ) {
   set_time_limit(120s)
-  picture = svg(eggs, "F{spell(steps)}L") catch :too_long | :too_many_leaves { return }
+  picture = svg(eggs, "F{spell(steps)}L", sale) catch :too_long | :too_many_leaves { return }
   expect picture.count("<g class='scene'>") == 5 and picture.ends_with("</svg>\n")
   expect picture.contains("class='cocoon'") != picture.contains("class='coat'")
   expect_side_by_side(picture)
@@ -355,4 +357,31 @@ test "nor where leaves come full circle, meet from different shoots, or all shar
   expect_no_leaf_to_hide_another(
     each(rule.standard, "FL{"+".repeat(15)}L", "[+L]F[+L][-L]", "LLLLF")
   )
+}
+
+test "a neighbor carries trays of worms away, just in the scene of the sale" {
+  scene = each(1..5)
+  picture = svg(600, sale: Sale { scene, count: each(1, 600) })
+  painted = daubs(picture)
+  neighbor = painted.filter(daub => daub.is_in("neighbor"))
+  expect neighbor.all(daub => daub.is_in("scene {scene}"))
+  expect ["hat", "tray", "worms"].all(class => neighbor.any(daub => daub.is_in(class)))
+  expect painted.count(daub => daub.is_in("hat")) == 1
+  expect words_in(painted, "scene {scene}")[4].contains(" sold for ")
+  expect_side_by_side(picture)
+
+  // He stands clear of the whole family.
+  in_scene = painted.filter(daub => daub.is_in("scene {scene}"))
+  expect extent(neighbor, "neighbor").1.x + 80.0 < extent(in_scene, "grandmother").0.x
+}
+
+test "there's no neighbor without a sale, and offering dead worms changes nothing" {
+  expect not svg(5000).contains("class='neighbor'")
+  expect svg(5000, sale: Sale { scene: 3, count: 10 }) == svg(5000)
+}
+
+test "once every worm is sold, no green leaf is seen" {
+  for scene in scenes(svg(600, sale: Sale { scene: 2, count: 600 }))[2..] {
+    expect not scene.contains(brush.leaf_green)
+  }
 }
