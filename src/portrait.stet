@@ -2,8 +2,9 @@
 import markup
 import math { pi, tau }
 import vectors { vec2 }
-import ./brush { number }
+import ./brush { cinnabar, number }
 import ./ink { Inked }
+import ./picking { Fate }
 import ./tree { Crown, Leaf, Limb, Mark, Point, Scene, Tree, scene_count }
 
 const max_height = 585.0
@@ -121,11 +122,16 @@ fn View.girth(self, level: F64) -> F64 {
 // The one leaf that all the others are copies of. It's about 1 long, and points up from its stalk.
 pub const leaf_shape: Html = "<path id='leaf' d='M-.015 0V-.4C-.17-.3-.34-.42-.29-.62C-.25-.8-.08-.92 0-1.15C.06-.92 .28-.8 .3-.6C.33-.4 .17-.32 .015-.4V0Z'/>"
 
-pub fn View.paint(self, inked: Inked) -> Html {
+// `fates` has one for each of the scene's leaves. Those just picked are drawn in outline, in a thin
+// red, over the gray of those that never grew. A leaf's outline is scaled along with it.
+pub fn View.paint(self, inked: Inked, fates: [Fate]) -> Html {
+  picked = inked.pale.filter(mark => is_just_picked(mark, fates))
+  lost = inked.pale.filter(mark => not is_just_picked(mark, fates))
   """
     <g class='pale' fill='#4b4f4c'>
-    <g opacity='0.16' stroke='#4b4f4c' stroke-width='1.2'>{@wood(inked.pale)}</g>
-    <g opacity='0.3' fill-opacity='0.36'>{@foliage(inked.pale)}</g>
+    <g opacity='0.16' stroke='#4b4f4c' stroke-width='1.2'>{@wood(lost)}</g>
+    <g opacity='0.3' fill-opacity='0.36'>{@foliage(lost)}</g>
+    <g class='picked' opacity='0.42' fill='{cinnabar}' fill-opacity='0.22' stroke='{cinnabar}' stroke-width='0.05'>{@foliage(picked)}</g>
     </g>
     <g class='black'>
     {@bole()}
@@ -133,6 +139,10 @@ pub fn View.paint(self, inked: Inked) -> Html {
     <g fill-opacity='0.8'>{@foliage(inked.black)}</g>
     </g>
     """
+}
+
+fn is_just_picked(mark: Mark, fates: [Fate]) -> Bool {
+  mark.shape is :leaf(_) and mark.source is some(leaf) and fates[leaf.index] is :picked
 }
 
 fn View.wood(self, marks: [Mark]) -> List<Html> {

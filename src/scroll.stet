@@ -93,7 +93,7 @@ fn scene_panel(mulberry: Tree, year: Season, scene: Scene) -> Panel {
       <g class='scene'>
       {inscription(calligraphy.numerals[scene], captions.of_scene(year, scene))}
       {placed(vec2(yard.house, 0.0), house.paint(year, scene))}
-      {placed(foot, [view.paint(inked)])}
+      {placed(foot, [view.paint(inked, year.stages[scene].fates)])}
       {household.paint(year.stages[scene], scene, yard)}</g>
       """,
   }

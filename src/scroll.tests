@@ -102,6 +102,17 @@ test "the wash can be seen, but even where it piles up it's far paler than the i
   }
 }
 
+test "just the leaves picked in a scene are outlined there, and in a color of their own" {
+  (scene, picked, lost) = each((0, 1, 0), (1, 3, 3), (4, 207, 522))
+  leaves = tree_daubs(daubs(svg(600)), scene, "pale", "use")
+  expect leaves.size == lost + picked
+  expect leaves[..lost].all(leaf => leaf.stroke == "none" and leaf.fill != cinnabar)
+  for leaf in leaves[lost..] {
+    expect leaf.stroke == cinnabar and piled_strength(leaf) > 0.15
+    expect 0.7 < leaf.stroke_width * (leaf.outline[1] - leaf.outline[0]).length() / 1.15 < 2.0
+  }
+}
+
 // Trees that weep, sprawl, coil, or have all their leaves at the base.
 const odd_rules: List<Text> = ["FL", "+++++++F[+L]L", "[++++FL][----FL]", "F+F+F+F+F+FL", "LLF"]
 
@@ -180,7 +191,14 @@ test "each scene paints every one of its own marks, in its place and in its ink"
     expect foot.y == ground and fork.y < ground - 20.0
     expect trunk.distance_to(foot) < 17.0 and trunk.distance_to(fork) < 9.0
 
-    for (class, marks, skipped) in [("black", inked.black, 4), ("pale", inked.pale, 0)] {
+    // The leaves just picked are painted over the rest of the wash.
+    pale = inked.pale.sorted_by(mark => {
+      mark.source is some(leaf)
+        and leaf.scene == scene
+        and year.stages[scene].fates[leaf.index] is :picked
+    })
+
+    for (class, marks, skipped) in [("black", inked.black, 4), ("pale", pale, 0)] {
       in_order = tree_daubs(painted, scene, class, "path")[skipped..]
         + tree_daubs(painted, scene, class, "use")
       expect in_order.size == marks.size
