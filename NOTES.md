@@ -31,7 +31,7 @@ None.
 - A sale's STAGE and COUNT are plain digits, with no sign, and COUNT may be of any length. If no worm is alive by then, there's no sale and no neighbor. A sale too small to earn a cocoon still happens.
 - A second `--sell` is refused with exit code 2, since there's one sale a season.
 - The trays follow the number of eggs. The share of them that's empty is the share of worms that have starved or been sold, rounded down to whole trays, so some can go with no tray empty.
-- In the last scene the child sits on the first stout joint on the way down from the highest living twig to the trunk, and holds the last leaf only if the tree was stripped in that scene.
+- In the last scene the child sits on the highest stout joint between the trunk and the highest living twig, and holds the last leaf only if the tree was stripped in that scene.
 - The parents stand idle in the last scene if it has no worms to feed, whether they starved, were sold or never hatched. If there are worms but no leaves, they still search the tree.
 - The cocoons fill at most six frames. For a larger harvest the frames are built taller, most of all in the middle.
 - If the coats are pawned, any cocoons are counted in the caption but not painted.

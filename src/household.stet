@@ -7,9 +7,9 @@ import ./house { beam }
 import ./season { Stage }
 import ./tree { Point, Scene }
 
-// Where things stand in a scene. `fork` is the height of the trunk, and `bough` is the top of the
-// living tree.
-pub data Yard { house: F64, tree: F64, fork: F64, bough: Point }
+// Where things stand in a scene. `fork` is the height of the trunk, and `seat` is the child's
+// place on the highest living bough.
+pub data Yard { house: F64, tree: F64, fork: F64, seat: Point }
 
 fn Yard.ladder_top(self) -> Point { vec2(@tree - 62.0, -(@fork + 20.0).clamp(60.0, 190.0)) }
 
@@ -159,17 +159,17 @@ fn empty_handed(yard: Yard) -> List<Html> {
 
 // The ladder is too short now. If the tree was stripped at this stage, the child has its last leaf.
 fn child_aloft(stage: Stage, yard: Yard) -> List<Html> {
-  clinging = Pose {
-    hip: (-14, 2),
-    neck: (-12, -19),
-    near_hand: (4, -33),
-    far_hand: (1, -12),
-    near_foot: (-5, 21),
-    far_foot: (-3, 13),
+  perching = Pose {
+    hip: (-1, -4),
+    neck: (0, -25),
+    near_hand: (13, -38),
+    far_hand: (9, -8),
+    near_foot: (10, 17),
+    far_foot: (16, 14),
     gaze: -22.0,
   }
 
-  leaf: Html = "<use class='last-leaf' href='#leaf' fill='{leaf_green}' transform='translate(4 -32) rotate(22) scale(25)'/>"
+  leaf: Html = "<use class='last-leaf' href='#leaf' fill='{leaf_green}' transform='translate(13 -37) rotate(22) scale(25)'/>"
   has_last_leaf = stage.picked() > 0 and not stage.fates.has(:hanging)
   top = yard.ladder_top()
   [
@@ -178,7 +178,7 @@ fn child_aloft(stage: Stage, yard: Yard) -> List<Html> {
     figures.paint(:mother, vec2(yard.tree + 52.0, 12.0), :left, reaching),
     basket((yard.tree + 84.0, 16), stage.picked() > 0),
     basket((yard.tree - 112.0, 14), stage.picked() > 0 and stage.fates.has(:hanging)),
-    figures.paint(:child, yard.bough, :right, clinging, if has_last_leaf { [leaf] } else { [] }),
+    figures.paint(:child, yard.seat, :right, perching, if has_last_leaf { [leaf] } else { [] }),
   ]
 }
 

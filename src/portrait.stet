@@ -18,6 +18,9 @@ const trunk_girths: [F64; scene_count] = [6.5, 8.5, 11.0, 13.5, 17.0]
 // The twigs get finer as they multiply, so that the few old boughs stand out at the end.
 const twig_girths: [F64; scene_count] = [1.0, 0.8, 0.55, 0.4, 0.27]
 
+// On thinner wood than this, the child seems to float.
+const min_seat_girth = 2.8
+
 // Where the tree falls on the silk. It depends only on the unpicked tree. `left` and `right` are
 // how far the crown spreads from the trunk. `leaf_headings` has one for each of the scene's leaves.
 pub data View {
@@ -103,14 +106,24 @@ fn fan(headings: [F64]) -> List<F64> {
 
 pub fn View.on_silk(self, point: Point) -> Point { vec2(point.x, -(point.y + @trunk)) * @scale }
 
-// A place to cling, near the top of the highest limb among these marks.
-pub fn View.highest_bough(self, marks: [Mark]) -> Point {
+// A place to sit on the highest bough among these marks: the highest joint that's stout enough,
+// between its top and the trunk.
+pub fn View.seat(self, marks: [Mark]) -> Point {
   limbs = marks.filter_map(mark => if mark.shape is :limb(limb) { limb } else { none })
-  highest =
-    limbs.max_by(limb => max(limb.from.y, limb.to.y)) else panic("the sapling's wood always lives")
-  (from, to) = (@on_silk(highest.from), @on_silk(highest.to))
-  (top, bottom) = if to.y < from.y { (to, from) } else { (from, to) }
-  top + (bottom - top).normalize_or_zero() * min(20.0, (bottom - top).length() / 2.0)
+  var joint = tree.trunk_top
+  for limb in limbs {
+    if limb.to.y > joint.y { joint = limb.to }
+  }
+
+  // Each limb comes after the one that it stands on.
+  var seat = tree.trunk_top
+  for limb in reverse limbs {
+    if limb.to != joint { continue }
+    if joint.y > seat.y and @girth(limb.to_level) >= min_seat_girth { seat = joint }
+    joint = limb.from
+  }
+
+  @on_silk(seat)
 }
 
 // The thickness of wood at a level. It falls by the same ratio with each shoot, from the trunk's to

@@ -22,22 +22,34 @@ test "so does a tree that weeps, sprawls or has all its leaves at the base" {
   expect_to_fit(tree.grow(rule.parse(each("+++++++F[+L]L", "[++++FL][----FL]", "LLLLF"))))
 }
 
-test "the highest bough is on the highest limb, whatever hangs above it" {
-  view = View.of(tree.grow(rule.parse(rule.standard)), 4)
-  limbs = [1.0, 5.0, 2.0].map(height => {
-    Limb { from: vec2(0.0, 0.0), to: vec2(0.0, height), from_level: 0.0, to_level: 1.0, bow: 0.0 }
-  })
-
-  wood = limbs.map(limb => Mark { shape: :limb(limb), source: none })
-  leaf = Mark { shape: :leaf(Leaf { at: vec2(0.0, 9.0), heading: 0.0 }), source: none }
-  expect view.highest_bough(wood + [leaf]) == view.on_silk(vec2(0.0, 5.0)) + vec2(0.0, 20.0)
+// A limb whose end is at this level. In the standard tree's last scene, 2 is stout and 4 is a twig.
+fn limb_mark(from: Point, to: Point, to_level: F64) -> Mark {
+  Mark { shape: :limb(Limb { from, to, from_level: 0.0, to_level, bow: 0.0 }), source: none }
 }
 
-test "on a limb that droops, the place to cling is near its base" {
+test "the seat is at the top of the highest limb if that's stout, whatever hangs above it" {
   view = View.of(tree.grow(rule.parse(rule.standard)), 4)
-  limb = Limb { from: vec2(0.0, 5.0), to: vec2(0.0, 1.0), from_level: 0.0, to_level: 1.0, bow: 0.0 }
-  expect view.highest_bough([Mark { shape: :limb(limb), source: none }])
-    == view.on_silk(limb.from) + vec2(0.0, 20.0)
+  wood = [1.0, 5.0, 2.0].map(height => limb_mark(tree.trunk_top, vec2(0.0, height), 1.0))
+  leaf = Mark { shape: :leaf(Leaf { at: vec2(0.0, 9.0), heading: 0.0 }), source: none }
+  expect view.seat(wood + [leaf]) == view.on_silk(vec2(0.0, 5.0))
+}
+
+test "under twigs the seat is lower on the same bough, and not on another" {
+  view = View.of(tree.grow(rule.parse(rule.standard)), 4)
+  wood = [
+    limb_mark(tree.trunk_top, vec2(0.0, 1.0), 1.0),
+    limb_mark(vec2(0.0, 1.0), vec2(0.0, 2.0), 2.0),
+    limb_mark(vec2(0.0, 1.0), vec2(1.0, 3.0), 2.0),
+    limb_mark(vec2(0.0, 2.0), vec2(0.0, 4.0), 4.0),
+    limb_mark(vec2(0.0, 4.0), vec2(0.0, 5.0), 5.0),
+  ]
+  expect view.seat(wood) == view.on_silk(vec2(0.0, 2.0))
+}
+
+test "on a limb that droops, the seat is at its base" {
+  view = View.of(tree.grow(rule.parse(rule.standard)), 4)
+  expect view.seat([limb_mark(tree.trunk_top, vec2(0.1, -0.2), 1.0)])
+    == view.on_silk(tree.trunk_top)
 }
 
 test "a leaf keeps its heading if it can, and otherwise steps aside by a turn" {

@@ -84,7 +84,7 @@ fn scene_panel(mulberry: Tree, year: Season, scene: Scene) -> Panel {
     house: 40.0,
     tree: foot.x,
     fork: view.trunk * view.scale,
-    bough: foot + view.highest_bough(inked.black),
+    seat: foot + view.seat(inked.black),
   }
 
   Panel {

@@ -155,16 +155,36 @@ fn tree_daubs(painted: [Daub], scene: Scene, class: Str, tag: Str) -> List<Daub>
   painted.filter(daub => daub.is_in("scene {scene}") and daub.is_in(class) and daub.tag == tag)
 }
 
-// The child clings up to 20 below the tip, to a limb that may bow up to 11 away from its line.
+// A stroke's outline has two corners for each rounded end, and between them a pair for each point
+// of its spine. This gives the middle of its start, the middle of its end, and its width there.
+fn ends(stroke: Daub) -> (Pixel, Pixel, F64) {
+  (corners, half) = (stroke.outline, stroke.outline.size / 2)
+  (near, far) = (corners[half - 1], corners[half + 2])
+  (corners[2].mix(corners[corners.size - 1], 0.5), near.mix(far, 0.5), (near - far).length())
+}
+
+// The child sits off the ground, at the end of a stout black stroke. The top of the living tree
+// grows from there, and there's no higher seat on the way up to it.
 fn expect_child_on_top(picture: Str) {
   painted = daubs(picture)
-  child = painted.first_where(daub => daub.is_in("scene 4") and daub.is_in("child"))
-    else panic("the child is missing")
-  wood = tree_daubs(painted, 4, "black", "path")
-  expect wood.any(stroke => stroke.distance_to(child.origin) < 11.0)
+  child = painted.filter(daub => daub.is_in("scene 4") and daub.is_in("child"))
+  seat = child[0].origin
+  expect child.any(daub => daub.distance_to(seat) < 2.0)
+    and extent(child, "child").1.y < ground - 5.0
 
-  // The top of a bow, or the width of a stroke, may stand a little above the tip.
-  expect wood.all(stroke => stroke.outline.all(corner => corner.y > child.origin.y - 32.0))
+  wood = tree_daubs(painted, 4, "black", "path").map(stroke => ends(stroke))
+  expect wood.any(((_, to, width)) => (to - seat).length() < 0.05 and width > 2.6)
+
+  // The joints that grow from the seat, short of any higher one that's stout. A stroke comes after
+  // the one that it stands on.
+  var reached: List<Pixel> = [seat]
+  for (from, to, width) in wood {
+    if width > 3.0 and to.y < seat.y - 0.05 { continue }
+    if reached.any(joint => (joint - from).length() < 0.05) { reached.push(to) }
+  }
+
+  top = reached.min_by(joint => joint.y) else panic("the seat is there")
+  expect wood.all(((_, to, _)) => to.y > top.y - 0.05)
 }
 
 test "the child is on the highest living bough, and never on a lost one" {
