@@ -40,7 +40,8 @@ const stooping = Pose {
 pub fn paint(stage: Stage, scene: Scene, yard: Yard) -> List<Html> {
   has_leaves = stage.picked() > 0
   outdoors = match scene {
-    4 => child_aloft(stage, yard)
+    4 if stage.kept() == 0 => parents_idle(yard) + [child_aloft(stage, yard)]
+    4 => parents_searching(stage, yard) + [child_aloft(stage, yard)]
     _ if not has_leaves => empty_handed(yard)
     0 | 1 => with_hook(scene, yard)
     2 | 3 => with_ladder(scene, yard)
@@ -157,8 +158,29 @@ fn empty_handed(yard: Yard) -> List<Html> {
   ]
 }
 
-// The ladder is too short now. If the tree was stripped at this stage, the child has its last leaf.
-fn child_aloft(stage: Stage, yard: Yard) -> List<Html> {
+// The ladder is too short now.
+fn parents_searching(stage: Stage, yard: Yard) -> List<Html> {
+  top = yard.ladder_top()
+  [
+    ladder(top),
+    figures.paint(:father, top, :right, looking_up),
+    figures.paint(:mother, vec2(yard.tree + 52.0, 12.0), :left, reaching),
+    basket((yard.tree + 84.0, 16), stage.picked() > 0),
+    basket((yard.tree - 112.0, 14), stage.picked() > 0 and stage.fates.has(:hanging)),
+  ]
+}
+
+fn parents_idle(yard: Yard) -> List<Html> {
+  idle = Pose { near_hand: (2, -26.5), far_hand: (4, -27), gaze: 18.0 }
+  [
+    figures.paint(:father, vec2(yard.tree - 62.0, 8.0), :right, idle),
+    figures.paint(:mother, vec2(yard.tree + 52.0, 12.0), :left, idle),
+    basket((yard.tree + 84.0, 16), false),
+  ]
+}
+
+// If the tree was stripped at this stage, the child has its last leaf.
+fn child_aloft(stage: Stage, yard: Yard) -> Html {
   perching = Pose {
     hip: (-1, -4),
     neck: (0, -25),
@@ -171,15 +193,7 @@ fn child_aloft(stage: Stage, yard: Yard) -> List<Html> {
 
   leaf: Html = "<use class='last-leaf' href='#leaf' fill='{leaf_green}' transform='translate(13 -37) rotate(22) scale(25)'/>"
   has_last_leaf = stage.picked() > 0 and not stage.fates.has(:hanging)
-  top = yard.ladder_top()
-  [
-    ladder(top),
-    figures.paint(:father, top, :right, looking_up),
-    figures.paint(:mother, vec2(yard.tree + 52.0, 12.0), :left, reaching),
-    basket((yard.tree + 84.0, 16), stage.picked() > 0),
-    basket((yard.tree - 112.0, 14), stage.picked() > 0 and stage.fates.has(:hanging)),
-    figures.paint(:child, yard.seat, :right, perching, if has_last_leaf { [leaf] } else { [] }),
-  ]
+  figures.paint(:child, yard.seat, :right, perching, if has_last_leaf { [leaf] } else { [] })
 }
 
 // A walker with a hand on a shoulder pole.

@@ -423,3 +423,16 @@ test "once every worm is sold, no green leaf is seen" {
     expect not scene.contains(brush.leaf_green)
   }
 }
+
+test "the parents stand idle on the ground just if the last scene has no worms to feed" {
+  (eggs, sold, is_idle) =
+    each((5000, 0, true), (0, 0, true), (600, 600, true), (600, 599, false), (1000, 0, false))
+  picture = svg(eggs, sale: if sold > 0 { Sale { scene: 4, count: sold } } else { none })
+  last = daubs(picture).filter(daub => daub.is_in("scene 4"))
+  expect (extent(last, "father").1.y > ground) == is_idle
+
+  // With her arms down, she's no wider than her skirt.
+  (top_left, bottom_right) = extent(last, "mother")
+  expect bottom_right.y > ground and (bottom_right.x - top_left.x < 28.0) == is_idle
+  expect_child_on_top(picture)
+}
