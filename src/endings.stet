@@ -10,20 +10,37 @@ import ./household { carrying, grieving, sitting, walking }
 pub data Tableau { width: F64, parts: List<Html> }
 
 const columns = 10
-const rows = 12
+const usual_rows = 12
 const screen_width = 132.0
 
-// Every cocoon is painted, so a larger harvest makes a longer scroll.
+// There's room for this many screens. If they can't hold the harvest they're built taller, and
+// share the extra rows in these proportions. That makes a hill, which is low under the caption.
+const hill: List<Int> = [1, 6, 10, 13, 9, 4]
+
+// How many rows each screen has.
+fn screen_rows(cocoons: Int) -> List<Int> {
+  needed = cocoons.ceil_div(columns)
+  extra = needed - usual_rows * hill.size
+  if extra <= 0 { return List.filled(needed.ceil_div(usual_rows), usual_rows) }
+
+  List.filled_by(hill.size, index => {
+    usual_rows
+      + extra * hill[..index + 1].sum() / hill.sum()
+      - extra * hill[..index].sum() / hill.sum()
+  })
+}
+
+// Every cocoon is painted.
 pub fn harvest(cocoons: Int) -> Tableau {
-  per_screen = columns * rows
-  screens = cocoons.ceil_div(per_screen)
+  screens = screen_rows(cocoons)
   var parts = List<Html>()
-  for index in 0..screens {
+  for index, rows in screens {
     at = vec2(110.0 + screen_width * F64(index), 0.0)
-    parts.push(placed(at, screen(min(per_screen, cocoons - index * per_screen))))
+    remaining = cocoons - columns * screens[..index].sum()
+    parts.push(placed(at, screen(rows, min(columns * rows, remaining))))
   }
 
-  end = 110.0 + screen_width * F64(screens)
+  end = 110.0 + screen_width * F64(screens.size)
   plucking = Pose { near_hand: (17, -50), far_hand: (19, -60), gaze: -10.0 }
   cheering = Pose { ..walking, near_hand: (14, -66), far_hand: (-13, -64), gaze: -20.0 }
   admiring = Pose { near_hand: (15, -36), far_hand: (17, -42), gaze: 10.0 }
@@ -40,24 +57,26 @@ pub fn harvest(cocoons: Int) -> Tableau {
 }
 
 // A standing lattice of straw, with a cell for each worm to spin in. It fills from the top.
-fn screen(cocoons: Int) -> List<Html> {
+fn screen(rows: Int, cocoons: Int) -> List<Html> {
+  top = -32.0 - 10.5 * F64(rows)
   var parts: List<Html> = [
     beam((20, -150), (8, -4), 2.0),
     beam((96, -150), (108, -4), 2.0),
-    "<rect y='-158' width='116' height='128' fill='#b3914f'/>",
+    "<rect y='{number(top)}' width='116' height='{number(-30.0 - top)}' fill='#b3914f'/>",
   ]
   for column in 1..columns {
     x = 3.0 + 11.0 * F64(column)
-    parts.push(line([(x, -163), (x + 0.6, -95), (x, -25)], 0.6))
+    parts.push(line([(x, top - 5.0), (x + 0.6, top / 2.0 - 16.0), (x, -25)], 0.6))
   }
 
   for row in 1..rows {
-    y = -157.0 + 10.5 * F64(row)
+    y = top + 1.0 + 10.5 * F64(row)
     parts.push(line([(-4, y), (58, y + 0.6), (120, y)], 0.6))
   }
 
   for cell in 0..cocoons {
-    at = "{number(8.5 + 11.0 * F64(cell % columns))} {number(-151.7 + 10.5 * F64(cell / columns))}"
+    at =
+      "{number(8.5 + 11.0 * F64(cell % columns))} {number(top + 6.3 + 10.5 * F64(cell / columns))}"
     tilt = number(50.0 * F64(cell * cell).sin())
     color = if cell % 17 == 5 { "#f3d977" } else { white }
     parts.push(
@@ -66,9 +85,9 @@ fn screen(cocoons: Int) -> List<Html> {
   }
 
   parts + [
-    beam((0, -166), (0, 3), 2.8),
-    beam((116, -166), (116, 3), 2.8),
-    beam((-5, -158), (121, -158), 2.4),
+    beam((0, top - 8.0), (0, 3), 2.8),
+    beam((116, top - 8.0), (116, 3), 2.8),
+    beam((-5, top), (121, top), 2.4),
     beam((-5, -30), (121, -30), 2.4),
   ]
 }

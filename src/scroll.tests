@@ -140,6 +140,10 @@ fn expect_side_by_side(picture: Str) {
   }
 
   expect used < width - 42.0 < used + 200.0
+
+  // The ending is at most twice as wide as the first scene, even with the silk after it.
+  (first_left, first_right) = extent(painted, "scene 0")
+  expect width - 42.0 - extent(painted, "ending").0.x <= 2.0 * (first_right.x - first_left.x)
 }
 
 test "the scenes and the ending stand side by side from the left, inside the brocade" {
@@ -288,6 +292,17 @@ test "no cocoon hides another" {
   eggs = each(1, 120, 121, 300)
   cocoons = daubs(svg(eggs)).filter(daub => daub.is_in("cocoon")).map(daub => daub.origin)
   expect cocoons.size == eggs and viewing.are_apart(cocoons, 9.4, 9.4)
+}
+
+test "a large harvest is all painted, with no cocoon on another or on the caption" {
+  eggs = each(720, 721, 1001, 1800, 1920)
+  picture = svg(eggs, "FLLLL")
+  cocoons = daubs(picture).filter(daub => daub.is_in("cocoon")).map(daub => daub.origin)
+  expect cocoons.size == eggs and viewing.are_apart(cocoons, 9.4, 9.4)
+  expect_side_by_side(picture)
+
+  // The caption ends above y = 240, and less than 250 to the right of the first cocoon.
+  expect cocoons.all(at => at.y > 260.0 or at.x > cocoons[0].x + 250.0)
 }
 
 // The lines of text in a class, which have to go down the scroll without touching.
