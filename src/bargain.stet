@@ -1,5 +1,7 @@
 // Finds the best sale by trying them all. How many leaves are picked never depends on which ones
 // were, so a trial only counts, and is far quicker than a season on the tree.
+part proofs/bargain
+
 import ./rule { LeafCount }
 import ./season { Eggs }
 import ./selling { Sale }
@@ -8,24 +10,70 @@ import ./tree { Scene, Tree, scene_count }
 // The sale that makes cocoons minus what's owed greatest, or none if no sale beats selling nothing.
 // Ties go to the fewest worms, then the earliest stage.
 pub fn best(eggs: Eggs, mulberry: Tree) -> Sale? uses nothing {
+  claim every other: Sale? { is_preferred(eggs, mulberry, result, other) }
+
   // However many eggs there are, only those that the sapling can feed live to be sold.
   hatchlings = season.meal(eggs, mulberry.crowns[0].leaves.size, 0).fed
   var chosen: Sale? = none, most = income(eggs, mulberry, none)
   for count in 1..hatchlings + 1 {
+    invariant most == worth(eggs, mulberry, chosen) and leads(eggs, mulberry, chosen, count, 1)
+
     for scene in 1..scene_count {
+      invariant most == worth(eggs, mulberry, chosen)
+        and leads(eggs, mulberry, chosen, count, scene)
+
       sale = Sale { scene, count }
       offered = income(eggs, mulberry, sale)
       if offered > most { (chosen, most) = (sale, offered) }
     }
   }
 
+  prove every other: Sale? { is_preferred(eggs, mulberry, chosen, other) } by {
+    if other is some(offer) and offer.count > hatchlings {
+      all_of_them: Sale? = if hatchlings > 0 {
+        Sale { scene: offer.scene, count: hatchlings }
+      } else {
+        none
+      }
+
+      only_the_living_sell(eggs, mulberry, offer, all_of_them, hatchlings, scene_count)
+      prove is_preferred(eggs, mulberry, chosen, all_of_them)
+    }
+  }
+
   chosen
+}
+
+// In the season that's really raised, no sale leaves the household better off, nor does selling
+// nothing. Any that does as well offers more worms, or as many and no earlier.
+pub proof fn nothing_beats_the_best(eggs: Eggs, mulberry: Tree, other: Sale?) {
+  claim if best(eggs, mulberry) returns chosen {
+    if season.raise(eggs, mulberry, chosen) returns ours {
+      if season.raise(eggs, mulberry, other) returns theirs {
+        lead = (ours.cocoons() - ours.debt()) - (theirs.cocoons() - theirs.debt())
+        lead > 0 or (lead == 0 and place(chosen) <= place(other))
+      }
+    }
+  }
+
+  worth_is_real(eggs, mulberry, other)
+  if best(eggs, mulberry) returns chosen {
+    worth_is_real(eggs, mulberry, chosen)
+    prove is_preferred(eggs, mulberry, chosen, other)
+  }
 }
 
 // The cocoons that would be spun, and those that the sale would take off the debt.
 fn income(eggs: Eggs, mulberry: Tree, sale: Sale?) -> Int {
+  claim result == worth(eggs, mulberry, sale)
+
   var stock = Stock { worms: eggs, leaves: mulberry.crowns[0].leaves.size, earnings: 0 }
-  for scene in 0..scene_count { stock = stock.after(scene, sale, mulberry.leaf_count) }
+  for scene in 0..scene_count {
+    invariant stock.matches(holdings(eggs, mulberry, sale, scene))
+
+    stock = stock.after(scene, sale, mulberry.leaf_count)
+  }
+
   stock.worms + stock.earnings
 }
 
@@ -33,6 +81,10 @@ fn income(eggs: Eggs, mulberry: Tree, sale: Sale?) -> Int {
 data Stock { worms: Int, leaves: Int, earnings: Int }
 
 fn Stock.after(self, scene: Scene, sale: Sale?, leaf_count: LeafCount) -> Stock {
+  claim result.matches(
+    next(Holdings { worms: @worms, leaves: @leaves, earnings: @earnings }, scene, sale, leaf_count)
+  )
+
   sold = selling.deal(sale, scene, @worms)
   eaten = season.meal(@worms - sold.worms, @leaves, scene)
   Stock {

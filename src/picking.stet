@@ -15,9 +15,34 @@ pub fn regrow(fates: [Fate], leaf_count: LeafCount) -> List<Fate> {
     fate == if fates[index / leaf_count] is :hanging { Fate.hanging } else { Fate.lost }
   }
 
-  List.filled_by(fates.size * leaf_count, index => {
+  claim count(result, :hanging) == count(fates, :hanging) * leaf_count
+
+  grown = List.filled_by(fates.size * leaf_count, index => {
     if fates[index / leaf_count] is :hanging { Fate.hanging } else { Fate.lost }
   })
+
+  proof hanging_leaves_multiply(fates, grown, leaf_count)
+  grown
+}
+
+proof fn hanging_leaves_multiply(fates: [Fate], grown: [Fate], leaf_count: LeafCount) {
+  require grown.size == fates.size * leaf_count
+  require every index, fate in grown {
+    (fate == :hanging) == (fates[index / leaf_count] == :hanging)
+  }
+
+  decreases fates.size
+  claim grown.count(fate => fate == :hanging) == fates.count(fate => fate == :hanging) * leaf_count
+
+  if fates.size > 0 {
+    last = fates.size - 1
+    (earlier, shoot) = (grown[..last * leaf_count], grown[last * leaf_count..])
+    hanging_leaves_multiply(fates[..last], earlier, leaf_count)
+    prove every fate in shoot { (fate == :hanging) == (fates[last] == :hanging) }
+    prove shoot.count(fate => fate == :hanging)
+      == if fates[last] == :hanging { leaf_count } else { 0 }
+    prove grown == earlier + shoot
+  }
 }
 
 pub spec fn is_next_in_line(index: Int, fates: [Fate], ranks: [Int]) -> Bool {

@@ -1,4 +1,6 @@
 // A silkworm season. At each stage the family may sell, then picks and feeds, and the tree grows.
+part proofs/season
+
 import ./picking { Fate, count }
 import ./rule
 import ./selling { Deal, Sale }
@@ -51,6 +53,15 @@ spec fn wastes_nothing(stage: Stage, appetite: Int) -> Bool {
       or (spare < appetite and not stage.fates.has(:hanging)))
 }
 
+// This many leaves hung before the picking, and the stage's counts follow from that alone.
+pub spec fn Stage.ate_from(self, hanging: Int, scene: Scene) -> Bool {
+  opaque
+  picked = @fates.count(fate => fate == :picked)
+  @fed == min(@worms - @sold.worms, hanging * bites_per_leaf / appetites[scene])
+    and picked == (@fed * appetites[scene]).ceil_div(bites_per_leaf)
+    and @fates.count(fate => fate == :hanging) == hanging - picked
+}
+
 spec fn is_picked_in_order(stage: Stage, ranks: [Int]) -> Bool {
   every index, fate in stage.fates {
     if fate is :picked { picking.is_next_in_line(index, stage.fates, ranks) }
@@ -83,6 +94,18 @@ pub spec fn Season.was_raised_on(self, mulberry: Tree) -> Bool {
     }
 }
 
+// A scene's sale is the agreed one, and its meal is from what the leaves left before it grew into.
+pub spec fn Season.is_counted(self, scene: Scene, mulberry: Tree, sale: Sale?) -> Bool {
+  stage = @stages[scene]
+  hanging = if scene == 0 {
+    mulberry.crowns[0].leaves.size
+  } else {
+    @stages[scene - 1].fates.count(fate => fate == :hanging) * mulberry.leaf_count
+  }
+
+  stage.sold.is_as_agreed(sale, scene, stage.worms) and stage.ate_from(hanging, scene)
+}
+
 pub fn raise(eggs: Eggs, mulberry: Tree, sale: Sale? = none) -> Season uses nothing {
   claim result.stages[0].worms == eggs and result.was_raised_on(mulberry)
   claim result.eggs() == eggs and result.cocoons() == result.stages[scene_count - 1].fed
@@ -96,16 +119,24 @@ pub fn raise(eggs: Eggs, mulberry: Tree, sale: Sale? = none) -> Season uses noth
     is_picked_in_order(result.stages[scene], picking.ranks(mulberry.crowns[scene].leaves, scene))
   }
 
+  claim every scene in 0..scene_count { result.is_counted(scene, mulberry, sale) }
+
   // No silk comes from nothing: a cocoon takes an egg, and a whole life's meals from the tree.
   claim 0 <= result.cocoons() <= eggs
   claim every stage in result.stages { result.cocoons() <= stage.fed }
   claim result.cocoons() * 781 <= bites_per_leaf * result.stages.sum(stage => stage.picked())
+
+  // Every egg is sold, starved or spun, and no sale earns more than was owed.
+  claim every stage in result.stages { stage.sold.worms >= 0 and stage.starved() >= 0 }
+  claim result.stages.sum(stage => stage.sold.worms + stage.starved()) + result.cocoons() == eggs
+  claim result.debt() >= 0
 
   first = feed(eggs, sale, List.filled(mulberry.crowns[0].leaves.size, :hanging), mulberry, 0)
   second = next_stage(first, sale, mulberry, 1)
   third = next_stage(second, sale, mulberry, 2)
   fourth = next_stage(third, sale, mulberry, 3)
   fifth = next_stage(fourth, sale, mulberry, 4)
+  proof silk_takes_five_meals([first, second, third, fourth, fifth])
   Season { stages: [first, second, third, fourth, fifth] }
 }
 
@@ -113,6 +144,8 @@ fn next_stage(earlier: Stage, sale: Sale?, mulberry: Tree, scene: Scene) -> Stag
   proved require earlier.fed >= 0, scene > 0
   proved require earlier.fates.size == mulberry.crowns[scene - 1].leaves.size
   claim follows(earlier, result, mulberry.leaf_count)
+  claim result.sold.is_as_agreed(sale, scene, earlier.fed)
+  claim result.ate_from(earlier.left() * mulberry.leaf_count, scene)
   claim is_fed_from_the_tree(result, appetites[scene]) and wastes_nothing(result, appetites[scene])
   claim is_picked_in_order(result, picking.ranks(mulberry.crowns[scene].leaves, scene))
 
@@ -123,6 +156,8 @@ fn feed(worms: Int, sale: Sale?, grown: [Fate], mulberry: Tree, scene: Scene) ->
   proved require worms >= 0, not grown.has(:picked)
   proved require grown.size == mulberry.crowns[scene].leaves.size
   claim result.worms == worms and result.fates.size == grown.size
+  claim result.sold.is_as_agreed(sale, scene, worms)
+  claim result.ate_from(count(grown, :hanging), scene)
   claim every index, fate in result.fates { (fate is :lost) == (grown[index] is :lost) }
   claim is_fed_from_the_tree(result, appetites[scene]) and wastes_nothing(result, appetites[scene])
   claim is_picked_in_order(result, picking.ranks(mulberry.crowns[scene].leaves, scene))
@@ -154,6 +189,22 @@ pub fn Season.cocoons(self) -> Int { @stages[scene_count - 1].fed }
 // scene's leaves would have grown into an equal share of them.
 pub fn Season.cost(self, scene: Scene) -> Int {
   @stages[scene].picked() * (@stages[scene_count - 1].fates.size / @stages[scene].fates.size)
+}
+
+// The five costs and the leaves left at the end make up the unpicked tree's last leaves.
+pub proof fn costs_add_up(eggs: Eggs, mulberry: Tree, sale: Sale?) {
+  claim if raise(eggs, mulberry, sale) returns year {
+    costs = year.cost(0) + year.cost(1) + year.cost(2) + year.cost(3) + year.cost(4)
+    costs + year.stages[4].left() == mulberry.crowns[4].leaves.size
+  }
+
+  if raise(eggs, mulberry, sale) returns year {
+    cost_is_the_fall_in_prospect(year, mulberry, sale, 0)
+    cost_is_the_fall_in_prospect(year, mulberry, sale, 1)
+    cost_is_the_fall_in_prospect(year, mulberry, sale, 2)
+    cost_is_the_fall_in_prospect(year, mulberry, sale, 3)
+    cost_is_the_fall_in_prospect(year, mulberry, sale, 4)
+  }
 }
 
 // The cocoons that the sale was worth.

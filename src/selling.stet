@@ -18,8 +18,20 @@ table worms_per_cocoon(scene: SaleScene) -> Int {
   4 => 2
 }
 
+// Worms go only in the sale's scene, as many as were offered or are alive. A cocoon takes five of
+// them in scene 1, and one fewer in each scene after it.
+pub spec fn Deal.is_as_agreed(self, sale: Sale?, scene: Scene, alive: Int) -> Bool {
+  if sale is some(offer) and offer.scene == scene {
+    @worms == min(offer.count, alive) and @cocoons == @worms / (6 - scene)
+  } else {
+    @worms == 0 and @cocoons == 0
+  }
+}
+
 // What the season's sale comes to in this scene.
 pub fn deal(sale: Sale?, scene: Scene, alive: Int) -> Deal {
+  claim result.is_as_agreed(sale, scene, alive)
+
   if sale is some(offer) and offer.scene == scene {
     worms = min(offer.count, alive)
     Deal { worms, cocoons: worms / worms_per_cocoon(offer.scene) }

@@ -1,0 +1,112 @@
+// Why the search finds the best sale. A trial and a real season come to the same `worth`, and an
+// offer of more worms than hatched is worth no more than an offer of them all.
+part of bargain
+
+spec data Holdings { worms: Int, leaves: Int, earnings: Int }
+
+spec fn Stock.matches(self, held: Holdings) -> Bool {
+  @worms == held.worms and @leaves == held.leaves and @earnings == held.earnings
+}
+
+spec fn next(held: Holdings, scene: Scene, sale: Sale?, leaf_count: Int) -> Holdings {
+  sold = if sale is some(offer) and offer.scene == scene { min(offer.count, held.worms) } else { 0 }
+  appetite = season.appetites[scene]
+  fed = min(held.worms - sold, held.leaves * season.bites_per_leaf / appetite)
+  Holdings {
+    worms: fed,
+    leaves: (held.leaves - (fed * appetite).ceil_div(season.bites_per_leaf)) * leaf_count,
+    earnings: held.earnings + sold / (6 - scene),
+  }
+}
+
+// What the household has once this many stages are over.
+spec fn holdings(eggs: Eggs, mulberry: Tree, sale: Sale?, stages: Int) -> Holdings {
+  if not (1 <= stages <= scene_count) {
+    return Holdings { worms: eggs, leaves: mulberry.crowns[0].leaves.size, earnings: 0 }
+  }
+
+  next(holdings(eggs, mulberry, sale, stages - 1), stages - 1, sale, mulberry.leaf_count)
+}
+
+spec fn worth(eggs: Eggs, mulberry: Tree, sale: Sale?) -> Int {
+  opaque
+  held = holdings(eggs, mulberry, sale, scene_count)
+  held.worms + held.earnings
+}
+
+// The order in which ties are settled: no sale, then by count, then by scene.
+spec fn place(sale: Sale?) -> Int {
+  if sale is some(offer) { offer.count * scene_count + offer.scene } else { 0 }
+}
+
+spec fn is_preferred(eggs: Eggs, mulberry: Tree, chosen: Sale?, other: Sale?) -> Bool {
+  (ours, theirs) = (worth(eggs, mulberry, chosen), worth(eggs, mulberry, other))
+  ours > theirs or (ours == theirs and place(chosen) <= place(other))
+}
+
+// It's the best of those that come before this count and scene.
+spec fn leads(eggs: Eggs, mulberry: Tree, chosen: Sale?, count: Int, scene: Int) -> Bool {
+  reached = count * scene_count + scene
+  place(chosen) < reached and every other: Sale? {
+    if place(other) < reached { is_preferred(eggs, mulberry, chosen, other) }
+  }
+}
+
+proof fn only_the_living_sell(
+  eggs: Eggs,
+  mulberry: Tree,
+  offer: Sale,
+  all_of_them: Sale?,
+  hatchlings: Int,
+  stages: Int,
+) {
+  require hatchlings == min(eggs, mulberry.crowns[0].leaves.size * season.bites_per_leaf)
+  require offer.count > hatchlings, 1 <= stages <= scene_count
+  require if all_of_them is some(sale) {
+    sale.scene == offer.scene and sale.count == hatchlings
+  } else {
+    hatchlings == 0
+  }
+
+  decreases stages
+
+  spec held = holdings(eggs, mulberry, offer, stages)
+  claim held == holdings(eggs, mulberry, all_of_them, stages)
+  claim 0 <= held.worms <= hatchlings and held.leaves >= 0 by { cases stages }
+
+  if stages > 1 {
+    only_the_living_sell(eggs, mulberry, offer, all_of_them, hatchlings, stages - 1)
+  }
+}
+
+proof fn holdings_are_real(
+  eggs: Eggs,
+  mulberry: Tree,
+  sale: Sale?,
+  year: season.Season,
+  scene: Scene,
+) {
+  require year.stages[0].worms == eggs, year.was_raised_on(mulberry)
+  require every each in 0..scene_count { year.is_counted(each, mulberry, sale) }
+  decreases scene
+
+  spec held = holdings(eggs, mulberry, sale, scene + 1)
+  claim held.worms == year.stages[scene].fed
+  claim held.leaves
+    == year.stages[scene].fates.count(fate => fate == :hanging) * mulberry.leaf_count
+  claim held.earnings == year.stages[..scene + 1].sum(stage => stage.sold.cocoons)
+
+  if scene > 0 { holdings_are_real(eggs, mulberry, sale, year, scene - 1) }
+  prove year.is_counted(scene, mulberry, sale)
+  prove holdings(eggs, mulberry, sale, scene).worms == year.stages[scene].worms
+}
+
+proof fn worth_is_real(eggs: Eggs, mulberry: Tree, sale: Sale?) {
+  claim if season.raise(eggs, mulberry, sale) returns year {
+    year.cocoons() - year.debt() == worth(eggs, mulberry, sale) - eggs.ceil_div(2)
+  }
+
+  if season.raise(eggs, mulberry, sale) returns year {
+    holdings_are_real(eggs, mulberry, sale, year, scene_count - 1)
+  }
+}
