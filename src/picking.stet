@@ -39,9 +39,6 @@ proof fn hanging_leaves_multiply(fates: [Fate], grown: [Fate], leaf_count: LeafC
     (earlier, shoot) = (grown[..last * leaf_count], grown[last * leaf_count..])
     hanging_leaves_multiply(fates[..last], earlier, leaf_count)
     prove every fate in shoot { (fate == :hanging) == (fates[last] == :hanging) }
-    prove shoot.count(fate => fate == :hanging)
-      == if fates[last] == :hanging { leaf_count } else { 0 }
-    prove grown == earlier + shoot
   }
 }
 

@@ -72,7 +72,7 @@ proof fn only_the_living_sell(
 
   spec held = holdings(eggs, mulberry, offer, stages)
   claim held == holdings(eggs, mulberry, all_of_them, stages)
-  claim 0 <= held.worms <= hatchlings and held.leaves >= 0 by { cases stages }
+  claim 0 <= held.worms <= hatchlings and held.leaves >= 0
 
   if stages > 1 {
     only_the_living_sell(eggs, mulberry, offer, all_of_them, hatchlings, stages - 1)

@@ -44,8 +44,6 @@ proof fn cost_is_the_fall_in_prospect(year: Season, mulberry: Tree, sale: Sale?,
   } else {
     before = year.stages[scene - 1].fates.count(fate => fate == :hanging)
     prove picked + left == before * rate
-    prove share(rate, scene - 1) == rate * share(rate, scene)
-    prove (picked + left) * share(rate, scene) == before * share(rate, scene - 1)
   }
 }
 
