@@ -1,9 +1,10 @@
 #!/usr/bin/env python3
-# Has an XML parser read the built program's scrolls, with no eggs and with each ending.
+# Has an XML parser read the built program's scrolls, with no eggs, each ending and a sale.
 import os
 import subprocess
 from xml.etree import ElementTree
 
-for eggs in ["0", "600", "700"]:
-    scroll = subprocess.run([os.environ["PROGRAM"], eggs], check=True, capture_output=True).stdout
-    assert ElementTree.fromstring(scroll).tag == "{http://www.w3.org/2000/svg}svg", eggs
+for arguments in ["0", "600", "700", "800 --sell best"]:
+    command = [os.environ["PROGRAM"], *arguments.split()]
+    scroll = subprocess.run(command, check=True, capture_output=True).stdout
+    assert ElementTree.fromstring(scroll).tag == "{http://www.w3.org/2000/svg}svg", arguments
