@@ -8,8 +8,10 @@ Build it with `stet build`, say how many eggs to hatch, and open the scroll in a
     tmp/main 600 -o daring.svg     # the tree is stripped, but the debt is paid
     tmp/main 800 -o ruin.svg       # the winter coats go
     tmp/main 1800 --rule 'F[++L]F[--L]F[+L]-L' > bushy.svg
+    tmp/main 800 --sell 4:401 -o saved.svg    # a neighbor buys half, and the coats stay
+    tmp/main 800 --sell best --account        # the best sale, as six lines of text
 
-It exits with 2 for bad eggs or a bad rule, and with 1 if the scroll can't be written.
+It exits with 2 for bad eggs, a bad rule or a bad sale, and with 1 if the scroll or the account can't be written.
 
 ## The rule
 The rule spells out the shoot that a leaf becomes. The standard one is `F[++L]F[--L]+L`.
@@ -26,8 +28,25 @@ A rule has at least one `F`, from one to four `L`s, and at most 60 symbols. If i
 ## The worms
 A leaf is 1,000 bites. A worm needs 1 bite at its first stage, then 5, 25, 125 and 625. The eggs were bought on credit, at a cocoon for every two.
 
+## The sale
+`--sell STAGE:COUNT` sells worms once, just before the picking at a stage from 2 to 5. If fewer than COUNT are alive, all are sold. The debt falls by a cocoon for every 5 worms sold at stage 2, 4 at stage 3, 3 at stage 4 or 2 at stage 5, rounded down. The coats are kept just if there's at least one cocoon and the cocoons cover what's still owed, so selling too many can cost them.
+
+`--sell best` chooses the sale, or none, that makes cocoons minus what's owed greatest. Ties go to the fewest worms, then the earliest stage.
+
+## The account
+`--account` gives the season as text in place of the scroll, printed or saved by `--out`. This is `800 --sell 4:401 --account`:
+
+    stage 1: sold 0, fed 800, starved 0, picked 1, left 8, cost 81
+    stage 2: sold 0, fed 800, starved 0, picked 4, left 20, cost 108
+    stage 3: sold 0, fed 800, starved 0, picked 20, left 40, cost 180
+    stage 4: sold 401, fed 399, starved 0, picked 50, left 70, cost 150
+    stage 5: sold 0, fed 336, starved 63, picked 210, left 0, cost 210
+    cocoons 336, owed 267: coats kept
+
+A stage's cost is how many leaves of the unpicked tree's last scene its picking took or cancelled.
+
 ## What's proved
-These hold for every rule that's accepted and any number of eggs, in a run that doesn't panic.
+These hold for every rule that's accepted, any number of eggs and any sale, in a run that doesn't panic.
 
 **The tree**
 - The rule is read exactly as it was written, less its spaces.
@@ -40,7 +59,11 @@ These hold for every rule that's accepted and any number of eggs, in a run that 
 - Each worm that counts as fed had its fill of leaves picked at that stage. Only fed worms go on, and there are as many cocoons as were fed at the last stage.
 - No worm starves while a leaf hangs, and no whole leaf is picked to spare.
 - No leaf is picked while one that's ranked before it in that scene is left hanging.
-- The ending is cocoons just if there are some, and they number at least half the eggs.
+- Worms are sold only at the sale's stage, as many as were offered or are alive, and at that stage's price.
+- The worms sold, the worms starved and the cocoons add up to the eggs, and what's owed is never negative.
+- The five costs and the leaves left at the end add up to the unpicked tree's leaves in the last scene.
+- The ending is cocoons just if there are some, and with what the sale earned they come to at least half the eggs.
+- No sale, nor selling nothing, gives more cocoons minus what's owed than the best sale does. Any that gives as many offers more worms, or as many and no earlier.
 
 **The ink**
 - Every branch and leaf of the unpicked tree is given to the black or to the pale, exactly once. It's pale just if it is, or grew from, a leaf that was picked or lost.
@@ -51,13 +74,18 @@ These hold for every rule that's accepted and any number of eggs, in a run that 
 - **The shape of a shoot:** which way it sets out, its turns, lengths and mirroring, and which of its own limbs each part stands on. The sapling's size is only tested too.
 - **The ranks,** which put the highest and farthest leaves first until the last stage. The proof takes them as they come.
 - **The numbers** of bites in a leaf and in a meal. A plain string-rewriting model checks the counts of wood, leaves and cocoons that they lead to.
+- **The account's text,** and that its numbers are those of the scroll's captions. Both are written from one season. The costs are only proved in total, and each one is tested.
 - **The captions and all the painting.** The proofs stop at the lists of black and pale marks, and at the choice of ending. Tests read the SVG back, and check that:
   - each mark is painted in its place and its ink, and black and pale are stroke for stroke the tree of a scroll with no eggs
   - leaves that share a tip point different ways, so none lies exactly under another there
   - the wash is behind the ink and far paler, but still darkens the silk
   - the scenes stand side by side inside the brocade, each with its own words
-  - the child is on the highest living bough, the trays reach the rafters if there are over 90 eggs, and every cocoon has its own place
-- **The command:** its options, exit codes and saving.
+  - the leaves just picked are outlined in pale red, and those that never grew aren't
+  - the child sits on stout black wood on the highest living bough, and the parents stand idle just if the last scene has no worms to feed
+  - the neighbor is in just the scene of the sale, and trays empty for sold worms and starved ones
+  - the trays reach the rafters if there are over 90 eggs
+  - every cocoon has its own place, and the ending is at most twice as wide as the first scene
+- **The command:** its options, the reading of `--sell`, exit codes and saving, and that the longest search for the best sale takes under a second.
 
 The tests work out positions and opacities from the SVG's text, and don't render it. So nothing checks how wide a caption runs in a viewer's font, or whether the figures and the landscape look right.
 
