@@ -29,7 +29,7 @@ None.
 - Zero eggs is allowed. It shows the unpicked tree, and ends in pawned coats. A rule with one leaf is allowed too, though one egg strips its tree.
 - The picture follows the numbers, so a small hatch has few trays and leaves a small ghost.
 - A sale's STAGE and COUNT are plain digits, with no sign, and COUNT may be of any length. If no worm is alive by then, there's no sale and no neighbor. A sale too small to earn a cocoon still happens.
-- A second `--sell` is refused with exit code 2, since there's one sale a season.
+- There's one sale a season, so a second `--sell` replaces the first, as with the other options.
 - The trays follow the number of eggs. The share of them that's empty is the share of worms that have starved or been sold, rounded down to whole trays, so some can go with no tray empty.
 - In the last scene the child sits on the highest stout joint between the trunk and the highest living twig, and holds the last leaf only if the tree was stripped in that scene.
 - The parents stand idle in the last scene if it has no worms to feed, whether they starved, were sold or never hatched. If there are worms but no leaves, they still search the tree.

@@ -13,10 +13,10 @@ import ./tree
 data Options {
   eggs: season.Eggs,           // how many eggs the household hatches: try 300, 600 and 800
   rule: Text = rule.standard,  // the shoot that a leaf becomes: F wood, L leaf, + - turn, [ ] fork
-  sell: List<Text>,            // sell worms before a stage from 2 to 5: STAGE:COUNT, or best
+  sell: Text?,                 // sell worms before a stage from 2 to 5: STAGE:COUNT, or best
   account: Bool,               // give the season's numbers as text, in place of the scroll
   out: cli.File?,              // where to save the scroll or the account, in place of printing it
-} where sell.size <= 1, "--sell can be given only once"
+}
 
 Options is cli.Cli {
   eggs as "EGGS", rule as "-r --rule RULE", sell as "--sell SALE", out as "-o --out FILE"
@@ -32,7 +32,7 @@ fn main() -> u8 {
   }
 
   mulberry = tree.grow(branching)
-  sale: Sale? = match options.sell.first() {
+  sale: Sale? = match options.sell {
     none => none
     some("best") => bargain.best(options.eggs, mulberry)
     some(text) => selling.parse(text) else return cli.report(cli.invalid("mulberry", bad_sale))

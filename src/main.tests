@@ -52,8 +52,15 @@ test "the sale that's given is the one that's painted" with scenarios {
   })
 }
 
+test "there's one sale a season, so a second --sell replaces the first" with scenarios {
+  with_tool(() => {
+    expect run_command("800 --sell 2:5 --sell 3:5 --account")
+      == run_command("800 --sell 3:5 --account")
+  })
+}
+
 test "a bad sale is refused by name, and nothing is written" with scenarios {
-  value = each("1:100", "6:1", "3:0", "-3:1", "3", "Best", "", "2:5 --sell 3:5")
+  value = each("1:100", "6:1", "3:0", "-3:1", "3", "Best", "")
   with_tool(() => {
     refused = run_command("800 -o scroll.svg --sell {value}")
     expect refused.exit_code == 2 and refused.stdout == "" and refused.stderr.contains("--sell")
