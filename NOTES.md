@@ -1,7 +1,8 @@
 # Notes
 
 ## Open questions
-None.
+- Should the household get anything back when a deposit and a sale come to more than the eggs' price? For now it doesn't. Rule 10 says that what's owed is never negative, so the debt stops at 0, and the rest of the sale's price counts for nothing, even to `--sell best`.
+- Should `--sell best` settle a tie in favor of the coats? With a deposit, a sale that leaves no cocoons and no debt can tie with one whose cocoons just cover the debt. For now the fewest worms still win, so `4204 --rule 'F[+L]-L' --deposit 1127 --sell best` pawns coats that a larger sale would keep.
 
 ## Rules that must always hold
 1. In every scene, the black and the pale together are exactly the tree that would have grown unpicked.
@@ -14,12 +15,15 @@ None.
 8. The wash is paler than the ink and behind it, and can still be seen.
 9. The scenes stand side by side in order, and none is painted over another.
 10. Every egg ends as exactly one of a worm sold, a worm starved or a cocoon, and what's owed is never negative.
-11. No sale, nor selling nothing, leaves the household better off than `--sell best`.
+11. No sale, nor selling nothing, leaves the household better off, in cocoons minus what's owed, than `--sell best` does with the same deposit.
 12. The account and the scroll tell the same season, and the five costs and the leaves left at the end add up to the unpicked tree's leaves in the last scene.
+13. `--deposit 0` gives exactly the same scroll and account as no deposit.
+14. With the same STAGE:COUNT, or with no sale, a larger deposit never costs a household its coats.
+15. A deposit only lowers the debt. It's never counted or painted among the season's cocoons.
 
 ## Other rules that a user would notice
 - The scroll reads from the left.
-- The same eggs, rule and sale always make the same scroll. Shoots wander, and about half are mirrored, but the eggs never change their shapes.
+- The same eggs, rule, sale and deposit always make the same scroll. Shoots wander, and about half are mirrored, but the eggs never change their shapes.
 - The first scene's sapling has had the rule applied twice, or four times if the rule has only one or two leaves.
 - A leaf is a side bud: the shoot that replaces an `L` doesn't move the rest of its parent. Spaces in a rule are ignored.
 - Leaves on one tip are fanned out a turn apart, or evenly around it if there are more than 15. Their shoots still set out as the rule says. Neighboring leaves may overlap.
@@ -30,6 +34,10 @@ None.
 - The picture follows the numbers, so a small hatch has few trays and leaves a small ghost.
 - A sale's STAGE and COUNT are plain digits, with no sign, and COUNT may be of any length. If no worm is alive by then, there's no sale and no neighbor. A sale too small to earn a cocoon still happens.
 - There's one sale a season, so a second `--sell` replaces the first, as with the other options.
+- A deposit may have leading zeros, but no sign or commas.
+- A scene's caption gives a sale's full price, even if that's more than was owed.
+- If the coats are kept, with or without a sale, the ending gives the debt as "paid from the harvest". If they're pawned, it's "owed".
+- A deposit above 0 is the last line of the ending's caption, and the seal is stamped a line lower to make room.
 - The trays follow the number of eggs. The share of them that's empty is the share of worms that have starved or been sold, rounded down to whole trays, so some can go with no tray empty.
 - In the last scene the child sits on the highest stout joint between the trunk and the highest living twig, and holds the last leaf only if the tree was stripped in that scene.
 - The parents stand idle in the last scene if it has no worms to feed, whether they starved, were sold or never hatched. If there are worms but no leaves, they still search the tree.
