@@ -55,11 +55,20 @@ pub fn of_scene(year: Season, scene: Scene) -> Caption {
   Caption { title: title(scene), verse: verse(stage, scene), tally }
 }
 
+fn debt_words(year: Season) -> Str {
+  if year.ending() is :cocoons {
+    "paid from the harvest"
+  } else if year.stages.any(stage => stage.sold.worms > 0) {
+    "still owed after the sale"
+  } else {
+    "owed for the eggs"
+  }
+}
+
 pub fn of_ending(year: Season) -> Caption {
-  has_sold = year.stages.any(stage => stage.sold.worms > 0)
   tally: List<Text> = [
     "{counted(year.cocoons(), "cocoon", "cocoons")} from {counted(year.eggs(), "egg", "eggs")}",
-    "{year.debt().with_commas()} {if has_sold { "still owed after the sale" } else { "owed for the eggs" }}",
+    "{year.debt().with_commas()} {debt_words(year)}",
   ]
 
   match year.ending() {

@@ -35,11 +35,18 @@ test "the ending sets the cocoons against the debt" {
 
 expect of_ending(standard_season(0)).verse.starts_with("No eggs, no silk")
 
-test "a sale is told in its own scene, and the ending gives what's still owed" {
+test "a sale is told in its own scene, and the ending gives the debt that it left" {
   year = standard_season(800, Sale { scene: 3, count: 401 })
   expect [0, 1, 2, 3, 4].map(scene => of_scene(year, scene).tally.size) == [2, 2, 2, 3, 2]
   expect of_scene(year, 3).tally[1..] == ["399 worms fed", "401 worms sold for 133 cocoons"]
-  expect of_ending(year).tally == ["336 cocoons from 800 eggs", "267 still owed after the sale"]
+  expect of_ending(year).tally == ["336 cocoons from 800 eggs", "267 paid from the harvest"]
+}
+
+test "the debt is called owed just if the coats are pawned" {
+  expect of_ending(standard_season(600)).tally[1] == "300 paid from the harvest"
+  expect of_ending(standard_season(800)).tally[1] == "400 owed for the eggs"
+  expect of_ending(standard_season(800, Sale { scene: 1, count: 700 })).tally[1]
+    == "260 still owed after the sale"
 }
 
 test "a caption gives the worms that were really sold, even for nothing" {
