@@ -10,6 +10,12 @@ pub const bites_per_leaf = 1000
 
 pub type Eggs = Int where it >= 0, "can't be negative"
 
+// Cocoons of last year's silk, paid on the day that the eggs are bought.
+pub type Deposit = Int where it >= 0
+
+// The eggs cost a cocoon for every two.
+pub fn price(eggs: Int) -> Int { eggs.ceil_div(2) }
+
 // The bites that one worm needs at each stage.
 pub const appetites: [Int; scene_count] = [1, 5, 25, 125, 625]
 
@@ -78,7 +84,7 @@ spec fn follows(earlier: Stage, later: Stage, leaf_count: rule.LeafCount) -> Boo
     }
 }
 
-pub type Season { pub readonly stages: List<Stage> }
+pub type Season { pub readonly stages: List<Stage>, pub readonly deposit: Deposit }
   claim @stages.size == scene_count
   claim every stage in @stages { stage.sold.cocoons >= 0 }
 
@@ -106,7 +112,11 @@ pub spec fn Season.is_counted(self, scene: Scene, mulberry: Tree, sale: Sale?) -
   stage.sold.is_as_agreed(sale, scene, stage.worms) and stage.ate_from(hanging, scene)
 }
 
-pub fn raise(eggs: Eggs, mulberry: Tree, sale: Sale? = none) -> Season uses nothing {
+pub fn raise(eggs: Eggs, mulberry: Tree, sale: Sale? = none, deposit: Deposit = 0) -> Season
+    uses nothing {
+  require deposit <= price(eggs)
+
+  claim result.deposit == deposit
   claim result.stages[0].worms == eggs and result.was_raised_on(mulberry)
   claim result.eggs() == eggs and result.cocoons() == result.stages[scene_count - 1].fed
   claim every scene in 0..scene_count {
@@ -126,7 +136,7 @@ pub fn raise(eggs: Eggs, mulberry: Tree, sale: Sale? = none) -> Season uses noth
   claim every stage in result.stages { result.cocoons() <= stage.fed }
   claim result.cocoons() * 781 <= bites_per_leaf * result.stages.sum(stage => stage.picked())
 
-  // Every egg is sold, starved or spun, and no sale earns more than was owed.
+  // Every egg is sold, starved or spun, and what's owed is never negative.
   claim every stage in result.stages { stage.sold.worms >= 0 and stage.starved() >= 0 }
   claim result.stages.sum(stage => stage.sold.worms + stage.starved()) + result.cocoons() == eggs
   claim result.debt() >= 0
@@ -137,7 +147,7 @@ pub fn raise(eggs: Eggs, mulberry: Tree, sale: Sale? = none) -> Season uses noth
   fourth = next_stage(third, sale, mulberry, 3)
   fifth = next_stage(fourth, sale, mulberry, 4)
   proof silk_takes_five_meals([first, second, third, fourth, fifth])
-  Season { stages: [first, second, third, fourth, fifth] }
+  Season { stages: [first, second, third, fourth, fifth], deposit }
 }
 
 fn next_stage(earlier: Stage, sale: Sale?, mulberry: Tree, scene: Scene) -> Stage {
@@ -192,13 +202,15 @@ pub fn Season.cost(self, scene: Scene) -> Int {
 }
 
 // The five costs and the leaves left at the end make up the unpicked tree's last leaves.
-pub proof fn costs_add_up(eggs: Eggs, mulberry: Tree, sale: Sale?) {
-  claim if raise(eggs, mulberry, sale) returns year {
+pub proof fn costs_add_up(eggs: Eggs, mulberry: Tree, sale: Sale?, deposit: Deposit) {
+  require deposit <= price(eggs)
+
+  claim if raise(eggs, mulberry, sale, deposit) returns year {
     costs = year.cost(0) + year.cost(1) + year.cost(2) + year.cost(3) + year.cost(4)
     costs + year.stages[4].left() == mulberry.crowns[4].leaves.size
   }
 
-  if raise(eggs, mulberry, sale) returns year {
+  if raise(eggs, mulberry, sale, deposit) returns year {
     cost_is_the_fall_in_prospect(year, mulberry, sale, 0)
     cost_is_the_fall_in_prospect(year, mulberry, sale, 1)
     cost_is_the_fall_in_prospect(year, mulberry, sale, 2)
@@ -210,13 +222,15 @@ pub proof fn costs_add_up(eggs: Eggs, mulberry: Tree, sale: Sale?) {
 // The cocoons that the sale was worth.
 pub fn Season.earnings(self) -> Int { @stages.sum(stage => stage.sold.cocoons) }
 
-// What's still owed after any sale. The eggs were bought on credit, at a cocoon for every two.
-pub fn Season.debt(self) -> Int { @eggs().ceil_div(2) - @earnings() }
+// What's still owed after the deposit and any sale. A sale can clear the debt, but if it's worth
+// more than that, nothing is paid back.
+pub fn Season.debt(self) -> Int { max(price(@eggs()) - @deposit - @earnings(), 0) }
 
 pub type Ending = cocoons | pawned_coats
 
 pub fn Season.ending(self) -> Ending {
-  claim (result is :cocoons) == (@cocoons() > 0 and 2 * (@cocoons() + @earnings()) >= @eggs())
+  claim (result is :cocoons)
+    == (@cocoons() > 0 and 2 * (@cocoons() + @earnings() + @deposit) >= @eggs())
 
   // A household that brought all its worms through never loses its coats.
   claim if @cocoons() == @eggs() and @eggs() > 0 { result is :cocoons }

@@ -1,5 +1,5 @@
-fn standard_season(eggs: Eggs, sale: Sale? = none) -> Season {
-  raise(eggs, tree.grow(rule.parse(rule.standard)), sale)
+fn standard_season(eggs: Eggs, sale: Sale? = none, deposit: Deposit = 0) -> Season {
+  raise(eggs, tree.grow(rule.parse(rule.standard)), sale, deposit)
 }
 
 fn pickings(season: Season) -> List<Int> { season.stages.map(stage => stage.picked()) }
@@ -64,6 +64,20 @@ test "selling one too many costs the coats, though no worm starved" {
 test "with no cocoon the coats go, even if nothing is owed" {
   season = standard_season(300, Sale { scene: 4, count: 300 })
   expect season.debt() == 0 and season.ending() == :pawned_coats
+}
+
+test "a deposit lowers the debt, and changes nothing in the five stages" {
+  (deposit, debt, ending) =
+    each((303, 97, Ending.pawned_coats), (304, 96, Ending.cocoons), (400, 0, Ending.cocoons))
+  season = standard_season(800, deposit: deposit)
+  expect season.stages == standard_season(800).stages and season.cocoons() == 96
+  expect season.debt() == debt and season.ending() == ending
+}
+
+test "a sale that's worth more than the deposit left owing clears the debt, and no more" {
+  (deposit, debt) = each((266, 1), (267, 0), (268, 0), (400, 0))
+  season = standard_season(800, Sale { scene: 3, count: 401 }, deposit)
+  expect (season.earnings(), season.cocoons(), season.debt()) == (133, 336, debt)
 }
 
 // How far the leaves with this fate are from the top of the trunk, on average.
