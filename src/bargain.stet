@@ -3,32 +3,33 @@
 part proofs/bargain
 
 import ./rule { LeafCount }
-import ./season { Eggs }
+import ./season { Deposit, Eggs }
 import ./selling { Sale }
 import ./tree { Scene, Tree, scene_count }
 
 // The sale that makes cocoons minus what's owed greatest, or none if no sale beats selling nothing.
 // Ties go to the fewest worms, then the earliest stage.
-pub fn best(eggs: Eggs, mulberry: Tree) -> Sale? uses nothing {
-  claim every other: Sale? { is_preferred(eggs, mulberry, result, other) }
+pub fn best(eggs: Eggs, mulberry: Tree, deposit: Deposit = 0) -> Sale? uses nothing {
+  claim every other: Sale? { is_preferred(eggs, mulberry, deposit, result, other) }
 
   // However many eggs there are, only those that the sapling can feed live to be sold.
   hatchlings = season.meal(eggs, mulberry.crowns[0].leaves.size, 0).fed
-  var chosen: Sale? = none, most = income(eggs, mulberry, none)
+  var chosen: Sale? = none, most = margin(eggs, mulberry, deposit, none)
   for count in 1..hatchlings + 1 {
-    invariant most == worth(eggs, mulberry, chosen) and leads(eggs, mulberry, chosen, count, 1)
+    invariant most == worth(eggs, mulberry, deposit, chosen)
+      and leads(eggs, mulberry, deposit, chosen, count, 1)
 
     for scene in 1..scene_count {
-      invariant most == worth(eggs, mulberry, chosen)
-        and leads(eggs, mulberry, chosen, count, scene)
+      invariant most == worth(eggs, mulberry, deposit, chosen)
+        and leads(eggs, mulberry, deposit, chosen, count, scene)
 
       sale = Sale { scene, count }
-      offered = income(eggs, mulberry, sale)
+      offered = margin(eggs, mulberry, deposit, sale)
       if offered > most { (chosen, most) = (sale, offered) }
     }
   }
 
-  prove every other: Sale? { is_preferred(eggs, mulberry, chosen, other) } by {
+  prove every other: Sale? { is_preferred(eggs, mulberry, deposit, chosen, other) } by {
     if other is some(offer) and offer.count > hatchlings {
       all_of_them: Sale? = if hatchlings > 0 {
         Sale { scene: offer.scene, count: hatchlings }
@@ -37,7 +38,7 @@ pub fn best(eggs: Eggs, mulberry: Tree) -> Sale? uses nothing {
       }
 
       only_the_living_sell(eggs, mulberry, offer, all_of_them, hatchlings, scene_count)
-      prove is_preferred(eggs, mulberry, chosen, all_of_them)
+      prove is_preferred(eggs, mulberry, deposit, chosen, all_of_them)
     }
   }
 
@@ -46,26 +47,28 @@ pub fn best(eggs: Eggs, mulberry: Tree) -> Sale? uses nothing {
 
 // In the season that's really raised, no sale leaves the household better off, nor does selling
 // nothing. Any that does as well offers more worms, or as many and no earlier.
-pub proof fn nothing_beats_the_best(eggs: Eggs, mulberry: Tree, other: Sale?) {
-  claim if best(eggs, mulberry) returns chosen {
-    if season.raise(eggs, mulberry, chosen) returns ours {
-      if season.raise(eggs, mulberry, other) returns theirs {
+pub proof fn nothing_beats_the_best(eggs: Eggs, mulberry: Tree, deposit: Deposit, other: Sale?) {
+  require deposit <= season.price(eggs)
+
+  claim if best(eggs, mulberry, deposit) returns chosen {
+    if season.raise(eggs, mulberry, chosen, deposit) returns ours {
+      if season.raise(eggs, mulberry, other, deposit) returns theirs {
         lead = (ours.cocoons() - ours.debt()) - (theirs.cocoons() - theirs.debt())
         lead > 0 or (lead == 0 and place(chosen) <= place(other))
       }
     }
   }
 
-  worth_is_real(eggs, mulberry, other)
-  if best(eggs, mulberry) returns chosen {
-    worth_is_real(eggs, mulberry, chosen)
-    prove is_preferred(eggs, mulberry, chosen, other)
+  worth_is_real(eggs, mulberry, deposit, other)
+  if best(eggs, mulberry, deposit) returns chosen {
+    worth_is_real(eggs, mulberry, deposit, chosen)
+    prove is_preferred(eggs, mulberry, deposit, chosen, other)
   }
 }
 
-// The cocoons that would be spun, and those that the sale would take off the debt.
-fn income(eggs: Eggs, mulberry: Tree, sale: Sale?) -> Int {
-  claim result == worth(eggs, mulberry, sale)
+// The cocoons that would be spun, minus what would be owed.
+fn margin(eggs: Eggs, mulberry: Tree, deposit: Deposit, sale: Sale?) -> Int {
+  claim result == worth(eggs, mulberry, deposit, sale)
 
   var stock = Stock { worms: eggs, leaves: mulberry.crowns[0].leaves.size, earnings: 0 }
   for scene in 0..scene_count {
@@ -74,7 +77,7 @@ fn income(eggs: Eggs, mulberry: Tree, sale: Sale?) -> Int {
     stock = stock.after(scene, sale, mulberry.leaf_count)
   }
 
-  stock.worms + stock.earnings
+  stock.worms - season.owed(eggs, deposit, stock.earnings)
 }
 
 // What the household has as a stage begins.

@@ -1,11 +1,14 @@
 fn tree_with(leaf_count: LeafCount) -> Tree { tree.grow(rule.parse("F{"L".repeat(leaf_count)}")) }
 
 // Cocoons minus what's owed, from the ticket's words. It shares no code with the season.
-fn modeled_margin(eggs: Int, leaf_count: Int, sale_stage: Int, count: Int) -> Int {
-  var worms = eggs, owed = (eggs + 1) / 2, leaves = [1, 16, 9, 16][leaf_count - 1], bites = 1
+fn modeled_margin(eggs: Int, leaf_count: Int, deposit: Int, sale_stage: Int, count: Int) -> Int {
+  var worms = eggs
+  var owed = (eggs + 1) / 2 - deposit
+  var leaves = [1, 16, 9, 16][leaf_count - 1]
+  var bites = 1
   for stage in 1..=5 {
     if stage == sale_stage {
-      owed -= min(count, worms) / (7 - stage)
+      owed -= min(owed, min(count, worms) / (7 - stage))
       worms -= min(count, worms)
     }
 
@@ -19,25 +22,49 @@ fn modeled_margin(eggs: Int, leaf_count: Int, sale_stage: Int, count: Int) -> In
 
 type FewEggs = Int where 0 <= it <= 20_000
 
-test "the best sale has the greatest margin, then the fewest worms, then the earliest stage" (
-  eggs: FewEggs,
-  leaf_count: LeafCount,
-) {
-  var first = (-modeled_margin(eggs, leaf_count, 0, 0), 0, 0)
+fn expect_best_as_modeled(eggs: Eggs, leaf_count: LeafCount, deposit: Deposit) {
+  var first = (-modeled_margin(eggs, leaf_count, deposit, 0, 0), 0, 0)
   for stage in 2..=5 {
     for count in 1..=eggs + 1 {
-      rank = (-modeled_margin(eggs, leaf_count, stage, count), count, stage)
+      rank = (-modeled_margin(eggs, leaf_count, deposit, stage, count), count, stage)
       if rank < first { first = rank }
     }
   }
 
   (shortfall, count, stage) = first
   mulberry = tree_with(leaf_count)
-  sale = best(eggs, mulberry)
+  sale = best(eggs, mulberry, deposit)
   expect sale == if count == 0 { none } else { Sale { scene: stage - 1, count } }
 
-  year = season.raise(eggs, mulberry, sale)
+  year = season.raise(eggs, mulberry, sale, deposit)
   expect year.debt() - year.cocoons() == shortfall
+}
+
+test "the best sale has the greatest margin, then the fewest worms, then the earliest stage" (
+  eggs: FewEggs,
+  leaf_count: LeafCount,
+) {
+  expect_best_as_modeled(eggs, leaf_count, 0)
+}
+
+test "so it has after any deposit" (eggs: FewEggs, leaf_count: LeafCount, owing: FewEggs) {
+  price = (eggs + 1) / 2
+  expect_best_as_modeled(eggs, leaf_count, price - owing % (price + 1))
+}
+
+test "no worm is sold just to earn more than is owed" {
+  expect best(800, tree_with(3)) == Sale { scene: 2, count: 360 }
+  expect best(800, tree_with(3), 400) == Sale { scene: 1, count: 336 }
+}
+
+// NOTES.md asks the owner about this one.
+test "a tie goes to the fewest worms, even if selling more would keep the coats" {
+  mulberry = tree_with(2)
+  expect best(4204, mulberry, 1127) == Sale { scene: 2, count: 3900 }
+
+  (scene, count, cocoons) = each((2, 3900, 0), (1, 4036, 168))
+  year = season.raise(4204, mulberry, Sale { scene, count }, 1127)
+  expect year.cocoons() == cocoons and year.debt() == cocoons
 }
 
 test "with the most eggs that can be counted, it's best to sell every hatchling that lived" {

@@ -16,6 +16,12 @@ pub type Deposit = Int where it >= 0
 // The eggs cost a cocoon for every two.
 pub fn price(eggs: Int) -> Int { eggs.ceil_div(2) }
 
+// What's still owed after the deposit and any sale. A sale can clear the debt, but if it's worth
+// more than that, nothing is paid back.
+pub fn owed(eggs: Int, deposit: Deposit, earnings: Int) -> Int {
+  max(price(eggs) - deposit - earnings, 0)
+}
+
 // The bites that one worm needs at each stage.
 pub const appetites: [Int; scene_count] = [1, 5, 25, 125, 625]
 
@@ -222,9 +228,7 @@ pub proof fn costs_add_up(eggs: Eggs, mulberry: Tree, sale: Sale?, deposit: Depo
 // The cocoons that the sale was worth.
 pub fn Season.earnings(self) -> Int { @stages.sum(stage => stage.sold.cocoons) }
 
-// What's still owed after the deposit and any sale. A sale can clear the debt, but if it's worth
-// more than that, nothing is paid back.
-pub fn Season.debt(self) -> Int { max(price(@eggs()) - @deposit - @earnings(), 0) }
+pub fn Season.debt(self) -> Int { owed(@eggs(), @deposit, @earnings()) }
 
 pub type Ending = cocoons | pawned_coats
 

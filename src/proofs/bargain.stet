@@ -28,10 +28,10 @@ spec fn holdings(eggs: Eggs, mulberry: Tree, sale: Sale?, stages: Int) -> Holdin
   next(holdings(eggs, mulberry, sale, stages - 1), stages - 1, sale, mulberry.leaf_count)
 }
 
-spec fn worth(eggs: Eggs, mulberry: Tree, sale: Sale?) -> Int {
+spec fn worth(eggs: Eggs, mulberry: Tree, deposit: Deposit, sale: Sale?) -> Int {
   opaque
   held = holdings(eggs, mulberry, sale, scene_count)
-  held.worms + held.earnings
+  held.worms - max(eggs.ceil_div(2) - deposit - held.earnings, 0)
 }
 
 // The order in which ties are settled: no sale, then by count, then by scene.
@@ -39,16 +39,29 @@ spec fn place(sale: Sale?) -> Int {
   if sale is some(offer) { offer.count * scene_count + offer.scene } else { 0 }
 }
 
-spec fn is_preferred(eggs: Eggs, mulberry: Tree, chosen: Sale?, other: Sale?) -> Bool {
-  (ours, theirs) = (worth(eggs, mulberry, chosen), worth(eggs, mulberry, other))
+spec fn is_preferred(
+  eggs: Eggs,
+  mulberry: Tree,
+  deposit: Deposit,
+  chosen: Sale?,
+  other: Sale?,
+) -> Bool {
+  (ours, theirs) = (worth(eggs, mulberry, deposit, chosen), worth(eggs, mulberry, deposit, other))
   ours > theirs or (ours == theirs and place(chosen) <= place(other))
 }
 
 // It's the best of those that come before this count and scene.
-spec fn leads(eggs: Eggs, mulberry: Tree, chosen: Sale?, count: Int, scene: Int) -> Bool {
+spec fn leads(
+  eggs: Eggs,
+  mulberry: Tree,
+  deposit: Deposit,
+  chosen: Sale?,
+  count: Int,
+  scene: Int,
+) -> Bool {
   reached = count * scene_count + scene
   place(chosen) < reached and every other: Sale? {
-    if place(other) < reached { is_preferred(eggs, mulberry, chosen, other) }
+    if place(other) < reached { is_preferred(eggs, mulberry, deposit, chosen, other) }
   }
 }
 
@@ -101,12 +114,14 @@ proof fn holdings_are_real(
   prove holdings(eggs, mulberry, sale, scene).worms == year.stages[scene].worms
 }
 
-proof fn worth_is_real(eggs: Eggs, mulberry: Tree, sale: Sale?) {
-  claim if season.raise(eggs, mulberry, sale) returns year {
-    year.cocoons() - year.debt() == worth(eggs, mulberry, sale) - eggs.ceil_div(2)
+proof fn worth_is_real(eggs: Eggs, mulberry: Tree, deposit: Deposit, sale: Sale?) {
+  require deposit <= season.price(eggs)
+
+  claim if season.raise(eggs, mulberry, sale, deposit) returns year {
+    year.cocoons() - year.debt() == worth(eggs, mulberry, deposit, sale)
   }
 
-  if season.raise(eggs, mulberry, sale) returns year {
+  if season.raise(eggs, mulberry, sale, deposit) returns year {
     holdings_are_real(eggs, mulberry, sale, year, scene_count - 1)
   }
 }
