@@ -174,3 +174,111 @@ test "the best sale may still lose the coats" with scenarios {
       """,
   )
 }
+
+test "a bad deposit is refused by name, and nothing is written" with scenarios {
+  arguments = each(
+    "1001 --deposit 502",
+    "800 --deposit 1.5",
+    "800 --deposit -1",
+    "800 --deposit=",
+    "800 --deposit",
+  )
+  with_tool(() => {
+    refused = run_command("{each("", "--account ", "-o season ")}{arguments}")
+    expect refused.exit_code == 2 and refused.stdout == "" and refused.stderr.contains("--deposit")
+    expect read_file("season") is none
+  })
+}
+
+test "a deposit of 0 is the same as none" with scenarios {
+  arguments = "{each("0", "600", "800", "800 --sell best")}{each("", " --account")}"
+  with_tool(() => {
+    plain = run_command(arguments)
+    expect plain.exit_code == 0 and run_command("{arguments} --deposit 0") == plain
+  })
+}
+
+test "a deposit that's just enough saves the coats" with scenarios {
+  expect_account(
+    "800 --deposit 304",
+    """
+      stage 1: sold 0, fed 800, starved 0, picked 1, left 8, cost 81
+      stage 2: sold 0, fed 800, starved 0, picked 4, left 20, cost 108
+      stage 3: sold 0, fed 800, starved 0, picked 20, left 40, cost 180
+      stage 4: sold 0, fed 800, starved 0, picked 100, left 20, cost 300
+      stage 5: sold 0, fed 96, starved 704, picked 60, left 0, cost 60
+      cocoons 96, owed 96: coats kept
+      """,
+  )
+}
+
+test "a deposit that's one short doesn't" with scenarios {
+  expect_account(
+    "800 --deposit 303",
+    """
+      stage 1: sold 0, fed 800, starved 0, picked 1, left 8, cost 81
+      stage 2: sold 0, fed 800, starved 0, picked 4, left 20, cost 108
+      stage 3: sold 0, fed 800, starved 0, picked 20, left 40, cost 180
+      stage 4: sold 0, fed 800, starved 0, picked 100, left 20, cost 300
+      stage 5: sold 0, fed 96, starved 704, picked 60, left 0, cost 60
+      cocoons 96, owed 97: coats pawned
+      """,
+  )
+}
+
+test "a deposit and a sale both come off the debt" with scenarios {
+  expect_account(
+    "800 --deposit 160 --sell 2:700",
+    """
+      stage 1: sold 0, fed 800, starved 0, picked 1, left 8, cost 81
+      stage 2: sold 700, fed 100, starved 0, picked 1, left 23, cost 27
+      stage 3: sold 0, fed 100, starved 0, picked 3, left 66, cost 27
+      stage 4: sold 0, fed 100, starved 0, picked 13, left 185, cost 39
+      stage 5: sold 0, fed 100, starved 0, picked 63, left 492, cost 63
+      cocoons 100, owed 100: coats kept
+      """,
+  )
+}
+
+test "a deposit and the best sale may save the coats together" with scenarios {
+  expect_account(
+    "700 --rule F[+L]-L --deposit 15 --sell best",
+    """
+      stage 1: sold 0, fed 700, starved 0, picked 1, left 15, cost 16
+      stage 2: sold 0, fed 700, starved 0, picked 4, left 26, cost 32
+      stage 3: sold 0, fed 700, starved 0, picked 18, left 34, cost 72
+      stage 4: sold 546, fed 154, starved 0, picked 20, left 48, cost 40
+      stage 5: sold 0, fed 153, starved 1, picked 96, left 0, cost 96
+      cocoons 153, owed 153: coats kept
+      """,
+  )
+}
+
+test "with no cocoon the coats go, even if the eggs were paid for in full" with scenarios {
+  expect_account(
+    "1001 --deposit 501",
+    """
+      stage 1: sold 0, fed 1001, starved 0, picked 2, left 7, cost 162
+      stage 2: sold 0, fed 1001, starved 0, picked 6, left 15, cost 162
+      stage 3: sold 0, fed 1001, starved 0, picked 26, left 19, cost 234
+      stage 4: sold 0, fed 456, starved 545, picked 57, left 0, cost 171
+      stage 5: sold 0, fed 0, starved 456, picked 0, left 0, cost 0
+      cocoons 0, owed 0: coats pawned
+      """,
+  )
+}
+
+test "with the eggs paid for, the best sale is the one that leaves the most cocoons"
+    with scenarios {
+  expect_account(
+    "800 --deposit 400 --sell best",
+    """
+      stage 1: sold 0, fed 800, starved 0, picked 1, left 8, cost 81
+      stage 2: sold 336, fed 464, starved 0, picked 3, left 21, cost 81
+      stage 3: sold 0, fed 464, starved 0, picked 12, left 51, cost 108
+      stage 4: sold 0, fed 464, starved 0, picked 58, left 95, cost 174
+      stage 5: sold 0, fed 456, starved 8, picked 285, left 0, cost 285
+      cocoons 456, owed 0: coats kept
+      """,
+  )
+}

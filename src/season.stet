@@ -16,6 +16,12 @@ pub type Deposit = Int where it >= 0
 // The eggs cost a cocoon for every two.
 pub fn price(eggs: Int) -> Int { eggs.ceil_div(2) }
 
+// Reads plain digits, up to the price of the eggs.
+pub fn parse_deposit(digits: Str, eggs: Eggs) -> Deposit? {
+  deposit = try digits.parse_digits(10)
+  if deposit <= price(eggs) { deposit } else { none }
+}
+
 // What's still owed after the deposit and any sale. A sale can clear the debt, but if it's worth
 // more than that, nothing is paid back.
 pub fn owed(eggs: Int, deposit: Deposit, earnings: Int) -> Int {

@@ -80,6 +80,16 @@ test "a sale that's worth more than the deposit left owing clears the debt, and 
   expect (season.earnings(), season.cocoons(), season.debt()) == (133, 336, debt)
 }
 
+test "a deposit is plain digits, from 0 up to the price of the eggs" {
+  expect parse_deposit("0", 0) == 0 and parse_deposit("1", 0) is none
+  expect parse_deposit("501", 1001) == 501 and parse_deposit("501", 1000) is none
+  expect parse_deposit("{"0".repeat(40)}7", 800) == 7
+  expect parse_deposit("{1 << 62}", Int.max_value()) == 1 << 62
+  expect parse_deposit("9".repeat(40), Int.max_value()) is none
+  expect parse_deposit(each("", "-0", "+1", " 1", "1 ", "1.0", "1,000", "1_0", "1e2", "٣"), 9000)
+    is none
+}
+
 // How far the leaves with this fate are from the top of the trunk, on average.
 fn mean_distance(leaves: [tree.Leaf], fates: [Fate], wanted: Fate) -> F64 {
   var total = 0.0
