@@ -15,9 +15,11 @@ test "the account adds up, and tells the same season as the scroll's captions" (
   eggs: Few,
   sale_scene: SaleScene,
   count: Few,
+  savings: season.Deposit,
 ) {
   mulberry = tree.grow(rule.parse("F{"L".repeat(leaf_count)}"))
-  year = season.raise(eggs, mulberry, Sale { scene: sale_scene, count })
+  deposit = each(0, savings % ((eggs + 1) / 2 + 1))
+  year = season.raise(eggs, mulberry, Sale { scene: sale_scene, count }, deposit)
   account = write(year)
   lines = account.lines()
 
@@ -37,7 +39,9 @@ test "the account adds up, and tells the same season as the scroll's captions" (
 
   ending = captions.of_ending(year)
   [cocoons, owed] = numbers(lines[5]) else panic("a bad ending")
-  expect numbers(ending.tally.join(" ")) == [cocoons, eggs, owed]
+  var told: List<Int> = [cocoons, eggs, owed]
+  if deposit > 0 { told.push(deposit) }
+  expect numbers(ending.tally.join(" ")) == told
   expect worms_gone + cocoons == eggs and owed >= 0
   expect lines[5].ends_with("coats kept") == (ending.title == "The spinning")
 }

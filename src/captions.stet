@@ -66,10 +66,11 @@ fn debt_words(year: Season) -> Str {
 }
 
 pub fn of_ending(year: Season) -> Caption {
-  tally: List<Text> = [
+  var tally: List<Text> = [
     "{counted(year.cocoons(), "cocoon", "cocoons")} from {counted(year.eggs(), "egg", "eggs")}",
     "{year.debt().with_commas()} {debt_words(year)}",
   ]
+  if year.deposit > 0 { tally.push("{year.deposit.with_commas()} paid as a deposit") }
 
   match year.ending() {
     :cocoons => Caption {

@@ -1,8 +1,8 @@
 import ./rule
 import ./selling { Sale }
 
-fn standard_season(eggs: season.Eggs, sale: Sale? = none) -> Season {
-  season.raise(eggs, tree.grow(rule.parse(rule.standard)), sale)
+fn standard_season(eggs: season.Eggs, sale: Sale? = none, deposit: season.Deposit = 0) -> Season {
+  season.raise(eggs, tree.grow(rule.parse(rule.standard)), sale, deposit)
 }
 
 test "a caption accounts for every leaf and every worm" {
@@ -47,6 +47,19 @@ test "the debt is called owed just if the coats are pawned" {
   expect of_ending(standard_season(800)).tally[1] == "400 owed for the eggs"
   expect of_ending(standard_season(800, Sale { scene: 1, count: 700 })).tally[1]
     == "260 still owed after the sale"
+}
+
+test "a deposit is the ending's last line, whether or not it saves the coats" {
+  expect of_ending(standard_season(800, deposit: 304)).tally
+    == ["96 cocoons from 800 eggs", "96 paid from the harvest", "304 paid as a deposit"]
+  expect of_ending(standard_season(5000, deposit: 1200)).tally
+    == ["0 cocoons from 5,000 eggs", "1,300 owed for the eggs", "1,200 paid as a deposit"]
+}
+
+test "a sale that's worth more than was owed is told at its full price" {
+  year = standard_season(800, Sale { scene: 3, count: 401 }, 400)
+  expect of_scene(year, 3).tally[2] == "401 worms sold for 133 cocoons"
+  expect of_ending(year).tally[..2] == ["336 cocoons from 800 eggs", "0 paid from the harvest"]
 }
 
 test "a caption gives the worms that were really sold, even for nothing" {

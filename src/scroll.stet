@@ -16,6 +16,7 @@ import ./tree { Scene, Tree, scene_count }
 
 const height = 760.0
 const ground = 660.0
+const tally_spacing = 21
 
 // A stretch of the scroll. Its (0, 0) is on the ground, at its left edge.
 data Panel { width: F64, painting: Html }
@@ -105,19 +106,24 @@ fn ending_panel(year: Season) -> Panel {
     :pawned_coats => (Character.coat, endings.pawning())
   }
 
+  // The seal is stamped under the caption's last line.
+  caption = captions.of_ending(year)
+  seal_top = -452 + tally_spacing * caption.tally.size
   Panel {
     width: tableau.width,
     painting: """
       <g class='ending'>
-      {inscription(character, captions.of_ending(year))}
-      {tableau.parts}{seal(vec2(40.0, -410.0))}</g>
+      {inscription(character, caption)}
+      {tableau.parts}{seal(vec2(40.0, F64(seal_top)))}</g>
       """,
   }
 }
 
 fn inscription(character: Character, caption: Caption) -> Html {
   var tally = List<Html>()
-  for row, words in caption.tally { tally.push("<text y='{140 + 21 * row}'>{words}</text>") }
+  for row, words in caption.tally {
+    tally.push("<text y='{140 + tally_spacing * row}'>{words}</text>")
+  }
 
   placed(vec2(40.0, -595.0), [
     """

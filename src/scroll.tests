@@ -1,12 +1,12 @@
-import ./season { Eggs }
+import ./season { Deposit, Eggs }
 import ./selling { Sale }
 import ./spelling { spell }
 import ./viewing { Daub, Pixel, darkness, daubs }
 
-fn svg(eggs: Eggs, text: Str = rule.standard, sale: Sale? = none) -> Text {
+fn svg(eggs: Eggs, text: Str = rule.standard, sale: Sale? = none, deposit: Deposit = 0) -> Text {
   branching = rule.parse(text)
   mulberry = tree.grow(branching)
-  paint(branching, mulberry, season.raise(eggs, mulberry, sale))
+  paint(branching, mulberry, season.raise(eggs, mulberry, sale, deposit))
 }
 
 fn scenes(picture: Str) -> List<Str> {
@@ -450,4 +450,31 @@ test "the parents stand idle on the ground just if the last scene has no worms t
   (top_left, bottom_right) = extent(last, "mother")
   expect bottom_right.y > ground and (bottom_right.x - top_left.x < 28.0) == is_idle
   expect_child_on_top(picture)
+}
+
+test "a deposit isn't painted among the cocoons, and changes nothing before the ending" {
+  picture = svg(800, deposit: each(304, 400))
+  expect (picture.count("class='cocoon'"), picture.count("class='coat'")) == (96, 0)
+  expect scenes(picture.cut_text("<g class='ending'>").0)
+    == scenes(svg(800).cut_text("<g class='ending'>").0)
+  expect_side_by_side(picture)
+}
+
+test "the deposit's line is clear of the seal and the picture" {
+  (eggs, text, deposit) = each(
+    (800, rule.standard, 303),
+    (800, rule.standard, 304),
+    (1920, "FLLLL", 960),
+    (Int.max_value(), rule.standard, 1 << 62),
+  )
+  ending = daubs(svg(eggs, text, deposit: deposit)).filter(daub => daub.is_in("ending"))
+  words = words_in(ending, "ending")
+  expect words.size == 5 and words[4] == "{deposit.with_commas()} paid as a deposit"
+
+  // A letter is under 9 wide. It rises less than 15, and its tail drops less than 5.
+  line = ending.last_where(daub => daub.tag == "text") else panic("there's a caption")
+  (start, width) = (line.outline[0], 9.0 * F64(words[4].size))
+  for point in ending.filter(daub => daub.tag != "text").flat_map(daub => daub.outline) {
+    expect point.x > start.x + width or point.y < start.y - 15.0 or point.y > start.y + 5.0
+  }
 }
