@@ -18,6 +18,12 @@ pub fn price(eggs: Int) -> Int { eggs.ceil_div(2) }
 
 // Reads plain digits, up to the price of the eggs.
 pub fn parse_deposit(digits: Str, eggs: Eggs) -> Deposit? {
+  claim if digits.parse_digits(10) is some(number) and 2 * number <= eggs + 1 {
+    result == number
+  } else {
+    result is none
+  }
+
   deposit = try digits.parse_digits(10)
   if deposit <= price(eggs) { deposit } else { none }
 }
@@ -148,10 +154,10 @@ pub fn raise(eggs: Eggs, mulberry: Tree, sale: Sale? = none, deposit: Deposit = 
   claim every stage in result.stages { result.cocoons() <= stage.fed }
   claim result.cocoons() * 781 <= bites_per_leaf * result.stages.sum(stage => stage.picked())
 
-  // Every egg is sold, starved or spun, and what's owed is never negative.
+  // Every egg is sold, starved or spun, and no sale earns more than the eggs cost.
   claim every stage in result.stages { stage.sold.worms >= 0 and stage.starved() >= 0 }
   claim result.stages.sum(stage => stage.sold.worms + stage.starved()) + result.cocoons() == eggs
-  claim result.debt() >= 0
+  claim result.earnings() <= price(eggs)
 
   first = feed(eggs, sale, List.filled(mulberry.crowns[0].leaves.size, :hanging), mulberry, 0)
   second = next_stage(first, sale, mulberry, 1)
@@ -234,7 +240,12 @@ pub proof fn costs_add_up(eggs: Eggs, mulberry: Tree, sale: Sale?, deposit: Depo
 // The cocoons that the sale was worth.
 pub fn Season.earnings(self) -> Int { @stages.sum(stage => stage.sold.cocoons) }
 
-pub fn Season.debt(self) -> Int { owed(@eggs(), @deposit, @earnings()) }
+pub fn Season.debt(self) -> Int {
+  claim result >= 0
+  claim if @eggs() >= 0 { result == max((@eggs() + 1) / 2 - @deposit - @earnings(), 0) }
+
+  owed(@eggs(), @deposit, @earnings())
+}
 
 pub type Ending = cocoons | pawned_coats
 
@@ -246,4 +257,25 @@ pub fn Season.ending(self) -> Ending {
   claim if @cocoons() == @eggs() and @eggs() > 0 { result is :cocoons }
 
   if @cocoons() > 0 and @cocoons() >= @debt() { :cocoons } else { :pawned_coats }
+}
+
+// With the same sale, or none, a larger deposit spins the same cocoons, never adds to the debt, and
+// never costs the coats.
+pub proof fn paying_more_never_hurts(
+  eggs: Eggs,
+  mulberry: Tree,
+  sale: Sale?,
+  less: Deposit,
+  more: Deposit,
+) {
+  require less <= more <= price(eggs)
+
+  claim if raise(eggs, mulberry, sale, less) returns poorer {
+    if raise(eggs, mulberry, sale, more) returns richer {
+      richer.cocoons() == poorer.cocoons()
+        and richer.earnings() == poorer.earnings()
+        and richer.debt() <= poorer.debt()
+        and if poorer.ending() is :cocoons { richer.ending() is :cocoons }
+    }
+  }
 }
