@@ -28,3 +28,8 @@ grep -q 'The road to the pawnshop' largest.svg
 # The longest search for the best sale takes under a second, of the processor's own time.
 (ulimit -t 1; "$PROGRAM" 9223372036854775807 --rule "$largest" --sell best --account > account)
 grep -q '^stage 2: sold 16000,' account
+
+# So does the search after the largest deposit, which leaves nothing for a sale to pay off.
+(ulimit -t 1; "$PROGRAM" 9223372036854775807 --rule "$largest" --deposit 4611686018427387904 \
+  --sell best --account > account)
+grep -q '^cocoons 0, owed 0: coats pawned$' account
