@@ -2,7 +2,7 @@
 
 ## Open questions
 - Should the household get anything back when a deposit and a sale come to more than the eggs' price? For now it doesn't. Rule 10 says that what's owed is never negative, so the debt stops at 0, and the rest of the sale's price counts for nothing, even to `--sell best`.
-- Should `--sell best` settle a tie in favor of the coats? With a deposit, a sale that leaves no cocoons and no debt can tie with one whose cocoons just cover the debt. For now the fewest worms still win, so `4204 --rule 'F[+L]-L' --deposit 1127 --sell best` pawns coats that a larger sale would keep.
+- Should `--sell best` settle a tie in favor of the coats? With a deposit, a sale that leaves no cocoons and no debt can tie with one whose cocoons just cover the debt. Rule 11 counts them as equally well off, and for now the fewest worms still win, so `4204 --rule 'F[+L]-L' --deposit 1127 --sell best` pawns coats that a larger sale would keep.
 
 ## Rules that must always hold
 1. In every scene, the black and the pale together are exactly the tree that would have grown unpicked.

@@ -9,9 +9,10 @@ Build it with `stet build`, say how many eggs to hatch, and open the scroll in a
     tmp/main 800 -o ruin.svg       # the winter coats go
     tmp/main 1800 --rule 'F[++L]F[--L]F[+L]-L' > bushy.svg
     tmp/main 800 --sell 4:401 -o saved.svg    # a neighbor buys half, and the coats stay
+    tmp/main 800 --deposit 304 -o thrift.svg  # last year's silk saves the coats
     tmp/main 800 --sell best --account        # the best sale, as six lines of text
 
-It exits with 2 for bad eggs, a bad rule or a bad sale, and with 1 if the scroll or the account can't be written.
+It exits with 2 for bad eggs, a bad rule, a bad deposit or a bad sale, and with 1 if the scroll or the account can't be written.
 
 ## The rule
 The rule spells out the shoot that a leaf becomes. The standard one is `F[++L]F[--L]+L`.
@@ -26,12 +27,15 @@ The rule spells out the shoot that a leaf becomes. The standard one is `F[++L]F[
 A rule has at least one `F`, from one to four `L`s, and at most 60 symbols. If it starts with a minus, write it as `--rule=-FL`.
 
 ## The worms
-A leaf is 1,000 bites. A worm needs 1 bite at its first stage, then 5, 25, 125 and 625. The eggs were bought on credit, at a cocoon for every two.
+A leaf is 1,000 bites. A worm needs 1 bite at its first stage, then 5, 25, 125 and 625. The eggs cost a cocoon for every two, rounded up, and are bought on credit.
+
+## The deposit
+`--deposit N` pays N cocoons on the day that the eggs are bought, and the debt starts at their price less N. N is plain digits, from 0 up to that price. It's last year's silk, so it isn't counted or painted among this season's cocoons, and a household that spins none still loses its coats. The ending's caption gives it a line.
 
 ## The sale
-`--sell STAGE:COUNT` sells worms once, just before the picking at a stage from 2 to 5. If fewer than COUNT are alive, all are sold. The debt falls by a cocoon for every 5 worms sold at stage 2, 4 at stage 3, 3 at stage 4 or 2 at stage 5, rounded down. The coats are kept just if there's at least one cocoon and the cocoons cover what's still owed, so selling too many can cost them.
+`--sell STAGE:COUNT` sells worms once, just before the picking at a stage from 2 to 5. If fewer than COUNT are alive, all are sold. The debt falls by a cocoon for every 5 worms sold at stage 2, 4 at stage 3, 3 at stage 4 or 2 at stage 5, rounded down, but never below 0. The coats are kept just if there's at least one cocoon and the cocoons cover what's still owed, so selling too many can cost them.
 
-`--sell best` chooses the sale, or none, that makes cocoons minus what's owed greatest. Ties go to the fewest worms, then the earliest stage.
+`--sell best` chooses the sale, or none, that makes cocoons minus what's owed greatest. Ties go to the fewest worms, then the earliest stage. A deposit can change its choice, since a sale is worth no more than is left owing.
 
 ## The account
 `--account` gives the season as text in place of the scroll, printed or saved by `--out`. This is `800 --sell 4:401 --account`:
@@ -46,7 +50,7 @@ A leaf is 1,000 bites. A worm needs 1 bite at its first stage, then 5, 25, 125 a
 A stage's cost is how many leaves of the unpicked tree's last scene its picking took or cancelled.
 
 ## What's proved
-These hold for every rule that's accepted, any number of eggs and any sale, in a run that doesn't panic.
+These hold for every rule that's accepted, any number of eggs, any deposit up to their price and any sale, in a run that doesn't panic.
 
 **The tree**
 - The rule is read exactly as it was written, less its spaces.
@@ -60,10 +64,13 @@ These hold for every rule that's accepted, any number of eggs and any sale, in a
 - No worm starves while a leaf hangs, and no whole leaf is picked to spare.
 - No leaf is picked while one that's ranked before it in that scene is left hanging.
 - Worms are sold only at the sale's stage, as many as were offered or are alive, and at that stage's price.
-- The worms sold, the worms starved and the cocoons add up to the eggs, and what's owed is never negative.
+- The worms sold, the worms starved and the cocoons add up to the eggs.
+- A deposit is accepted just if it's plain digits and no more than the price of the eggs.
+- What's owed is that price less the deposit and what the sale earned, or 0 if they come to more. It's never negative.
 - The five costs and the leaves left at the end add up to the unpicked tree's leaves in the last scene.
-- The ending is cocoons just if there are some, and with what the sale earned they come to at least half the eggs.
-- No sale, nor selling nothing, gives more cocoons minus what's owed than the best sale does. Any that gives as many offers more worms, or as many and no earlier.
+- The ending is cocoons just if there are some, and with the deposit and what the sale earned they come to at least half the eggs.
+- With the same STAGE:COUNT, or no sale, a larger deposit gives the same cocoons and the same price for the worms, and never costs the coats.
+- No sale, nor selling nothing, gives more cocoons minus what's owed than the best sale does with the same deposit. Any that gives as many offers more worms, or as many and no earlier.
 
 **The ink**
 - Every branch and leaf of the unpicked tree is given to the black or to the pale, exactly once. It's pale just if it is, or grew from, a leaf that was picked or lost.
@@ -84,8 +91,9 @@ These hold for every rule that's accepted, any number of eggs and any sale, in a
   - the child sits on stout black wood on the highest living bough, and the parents stand idle just if the last scene has no worms to feed
   - the neighbor is in just the scene of the sale, and trays empty for sold worms and starved ones
   - the trays reach the rafters if there are over 90 eggs
+  - the deposit's line is clear of the seal and the picture, and no cocoon is painted for it
   - every cocoon has its own place, and the ending is at most twice as wide as the first scene
-- **The command:** its options, the reading of `--sell`, exit codes and saving, and that the longest search for the best sale takes under a second.
+- **The command:** its options, the reading of `--sell`, exit codes and saving, that `--deposit 0` changes nothing, and that the longest search for the best sale takes under a second.
 
 The tests work out positions and opacities from the SVG's text, and don't render it. So nothing checks how wide a caption runs in a viewer's font, or whether the figures and the landscape look right.
 
