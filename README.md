@@ -61,16 +61,16 @@ These hold for every rule that's accepted, any number of eggs, any deposit up to
 - Each leaf of the tree that's painted has one fate: hanging, picked or lost.
 - A leaf is lost exactly if it would have grown from one that was picked or lost, and only a leaf that isn't lost is picked.
 - Each worm that counts as fed had its fill of leaves picked at that stage. Only fed worms go on, and there are as many cocoons as were fed at the last stage.
-- No worm starves while a leaf hangs, and no whole leaf is picked to spare.
-- No leaf is picked while one that's ranked before it in that scene is left hanging.
+- No worm starves while a leaf hangs, and no more leaves are picked than the worms need.
+- The family follows each stage's picking order, and skips no leaf. The order itself is only tested.
 - Worms are sold only at the sale's stage, as many as were offered or are alive, and at that stage's price.
 - The worms sold, the worms starved and the cocoons add up to the eggs.
 - A deposit is accepted just if it's plain digits and no more than the price of the eggs.
 - What's owed is that price less the deposit and what the sale earned, or 0 if they come to more. It's never negative.
 - The five costs and the leaves left at the end add up to the unpicked tree's leaves in the last scene.
-- The ending is cocoons just if there are some, and with the deposit and what the sale earned they come to at least half the eggs.
+- The coats are kept just if at least one cocoon was spun and the cocoons cover what's owed.
 - With the same STAGE:COUNT, or no sale, a larger deposit gives the same cocoons and the same price for the worms, and never costs the coats.
-- No sale, nor selling nothing, gives more cocoons minus what's owed than the best sale does with the same deposit. Any that gives as many offers more worms, or as many and no earlier.
+- For a given deposit, `--sell best` makes cocoons minus what's owed as great as it can be. Ties go to no sale, then the fewest worms, then the earliest stage, even if that loses coats that a tied sale would keep.
 
 **The ink**
 - Every branch and leaf of the unpicked tree is given to the black or to the pale, exactly once. It's pale just if it is, or grew from, a leaf that was picked or lost.
@@ -79,7 +79,7 @@ These hold for every rule that's accepted, any number of eggs, any deposit up to
 ## What's only tested
 - **Which rules are refused.** The proofs would hold if a good rule were turned away.
 - **The shape of a shoot:** which way it sets out, its turns, lengths and mirroring, and which of its own limbs each part stands on. The sapling's size is only tested too.
-- **The ranks,** which put the highest and farthest leaves first until the last stage. The proof takes them as they come.
+- **The picking order,** which puts the highest and farthest leaves first until the last stage.
 - **The numbers** of bites in a leaf and in a meal. A plain string-rewriting model checks the counts of wood, leaves and cocoons that they lead to.
 - **The account's text,** and that its numbers are those of the scroll's captions. Both are written from one season. The costs are only proved in total, and each one is tested.
 - **The captions and all the painting.** The proofs stop at the lists of black and pale marks, and at the choice of ending. Tests read the SVG back, and check that:
@@ -93,7 +93,7 @@ These hold for every rule that's accepted, any number of eggs, any deposit up to
   - the trays reach the rafters if there are over 90 eggs
   - the deposit's line is clear of the seal and the picture, and no cocoon is painted for it
   - every cocoon has its own place, and the ending is at most twice as wide as the first scene
-- **The command:** its options, the reading of `--sell`, exit codes and saving, that `--deposit 0` changes nothing, and that the longest search for the best sale takes under a second.
+- **The command:** that its options reach the proved code as given, the reading of `--sell`, exit codes and saving, that `--deposit 0` changes nothing, and that the longest search for the best sale takes under a second.
 
 The tests work out positions and opacities from the SVG's text, and don't render it. So nothing checks how wide a caption runs in a viewer's font, or whether the figures and the landscape look right.
 
