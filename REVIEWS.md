@@ -21,3 +21,23 @@ Both of these are deliberate, and are open questions in NOTES.md.
 - Saving through a link and a dangling one, to a folder, into a missing one, and printing to a full device.
 - 17 scrolls in Chromium, whole or in part, with weeping and bare trees, the largest harvest (1,920), the longest rule and the longest numbers. No caption was cut off or ran into the seal.
 - The largest trees with `--sell best`, which take 0.4 s and make 16 MB.
+
+## 2027-01-06, at 2ec4f08
+A second look, mostly at the painting and the command line. One small bug, in a picture. I found no wrong number, lost data or panic. The verse in the review above is still as it was.
+
+### Bugs
+**1. With some ordinary rules, the first scene's picked leaf is hidden behind black ones.**
+- Input: `300 --rule 'FF[+L][-L]L'`. Any hatch from 1 to 1,000 picks that one leaf.
+- The right answer: a pale red leaf that a viewer can find. It's all the wash that this scene has, and rule 8 of NOTES.md says that the wash "can still be seen". The sale's ticket also asked for this to be mended: "The first scene's one picked leaf is hard to find." NOTES.md does let neighboring leaves overlap, but I don't read that as letting them hide the whole picking.
+- What it did: the caption says "1 leaf picked, 8 left", but black leaves cover 99% of that leaf's blade. In Chromium only a bit of red stalk shows, and at full size the tree looks like the one for 0 eggs. With `F[+L][-L]L`, 80% is covered. Of 409 other rules, three have 90% or more covered. The standard rule (0%) and the README's bushy one (9%) are fine.
+
+### For the owner to decide
+- **A rule whose leaves all come before its wood leaves hardly any ghost.** In the last scene of `800 --rule '[+L][-L]F'`, all 256 leaves never grew, yet the crown is nearly as black as with 0 eggs. Every leaf is at the top of the trunk, so the unpicked tree's 256 make one small blot. That follows from "A leaf is a side bud" in NOTES.md, but it isn't the spec's "huge ghost tree", and README.md gives no warning.
+
+### What I tried
+- 520 scrolls from 409 rules, most of them random. In every scene, black and pale were stroke for stroke the tree for 0 eggs, and no tree ran into the brocade above it.
+- 300 scrolls with sales, against their accounts. The empty trays, the neighbor's scene and the child's last leaf all agreed.
+- Every caption of 16 seasons at the edges, such as one egg, one worm starved, all sold, and just enough leaves.
+- About 40 scenes in Chromium, nine of them in DejaVu Serif, a wide font that a viewer may fall back on. A caption can then touch the crown, but each could still be read.
+- Odd eggs (signs, commas, exponents, full-width digits), odd rules (empty, tabs, a leading minus, 60 and 61 symbols), and missing, extra and repeated arguments.
+- Saving over a private file, over a hard link, to a named pipe, to /dev/stdout, to a 255-byte name, and from four runs at once. A bad rule, or a write that failed partway, left the old file whole.
