@@ -41,3 +41,19 @@ A second look, mostly at the painting and the command line. One small bug, in a 
 - About 40 scenes in Chromium, nine of them in DejaVu Serif, a wide font that a viewer may fall back on. A caption can then touch the crown, but each could still be read.
 - Odd eggs (signs, commas, exponents, full-width digits), odd rules (empty, tabs, a leading minus, 60 and 61 symbols), and missing, extra and repeated arguments.
 - Saving over a private file, over a hard link, to a named pipe, to /dev/stdout, to a 255-byte name, and from four runs at once. A bad rule, or a write that failed partway, left the old file whole.
+
+## 2027-01-07, at c6ab1f0
+A third look, at which rules are refused, the picking order, the figures and the harvest. I found no new bug. The code hasn't changed, so the two above are still open.
+
+### For the owner to decide
+- **With some rules the child sits below the whole crown.** In the last scene of `300 --rule 'F[+L]+F[+L]+F-L'` the child is under every living leaf, not far above the father's head. In 53 of 1,036 scrolls, the seat was less than halfway up the living tree. The sale's ticket allows "lower on the highest bough if need be", but a viewer wouldn't call this the spec's "highest bough". With the standard rule the seat was always above halfway.
+
+### What I tried
+- All 9,330 strings of up to five symbols as rules, and ten long or odd ones, against my own reading of README.md. Just the right 897 were accepted. The rest exited with 2 and printed no scroll.
+- The picking order, measured from 857 scrolls with random rules. No leaf was picked more than 49 pixels out of turn, on a scroll that's 760 high.
+- Whether a figure hides a small picking, in those same scrolls. It did in three, each in the last scene with one egg, such as `1 --rule 'F[+L][---FL][---L]'`. That's one leaf among hundreds, with the ghost in plain sight, so I don't count it.
+- The child in 1,036 scrolls from 346 rules. The brocade never cut off the child or the last leaf, the child never hid the father, and no wash went below the ground.
+- 385 harvests from 1 to 1,920, on both sides of every full row. Each cocoon had its own place inside the brocade.
+- About 25 scenes in Chromium, and all nine brushed characters. The largest scroll opens there in about 12 s.
+- Numbers with 300 leading zeros, numbers that would wrap around 64 bits, joined and shortened options, and file names with dashes, newlines or bytes that aren't UTF-8.
+- Appending through /dev/stdout, closed standard streams, an empty environment and another locale.
