@@ -282,3 +282,64 @@ test "with the eggs paid for, the best sale is the one that leaves the most coco
       """,
   )
 }
+
+const too_many_sold = "Not one went hungry, but too many were sold."
+const not_enough = "Not one went hungry, and still it was not enough."
+
+test "the ending blames a sale just if a smaller one, or none, would have kept the coats"
+    with scenarios {
+  (arguments, verse) = each(
+    ("1200 --sell best", not_enough),
+    ("2000 --sell best", not_enough),
+    ("3000 --sell best", not_enough),
+    ("1200 --deposit 39 --sell 2:801", not_enough),
+    ("1200 --deposit 40 --sell 2:801", too_many_sold),
+    ("800 --sell 2:700", too_many_sold),
+    ("800 --sell 2:9999", too_many_sold),
+    ("1 --sell 5:1", too_many_sold),    // Only selling none would have done.
+    ("1050 --sell 3:729", not_enough),  // 2:650 would have done, but that's another stage.
+  )
+  with_tool(() => { expect run_command(arguments).stdout.contains(">{verse}<") })
+}
+
+test "the best sale of 1,200 is 40 cocoons short" with scenarios {
+  expect_account(
+    "1200 --sell best",
+    """
+      stage 1: sold 0, fed 1200, starved 0, picked 2, left 7, cost 162
+      stage 2: sold 800, fed 400, starved 0, picked 2, left 19, cost 54
+      stage 3: sold 0, fed 400, starved 0, picked 10, left 47, cost 90
+      stage 4: sold 0, fed 400, starved 0, picked 50, left 91, cost 150
+      stage 5: sold 0, fed 400, starved 0, picked 250, left 23, cost 250
+      cocoons 400, owed 440: coats pawned
+      """,
+  )
+}
+
+test "a deposit of 40 makes that up" with scenarios {
+  expect_account(
+    "1200 --deposit 40 --sell best",
+    """
+      stage 1: sold 0, fed 1200, starved 0, picked 2, left 7, cost 162
+      stage 2: sold 800, fed 400, starved 0, picked 2, left 19, cost 54
+      stage 3: sold 0, fed 400, starved 0, picked 10, left 47, cost 90
+      stage 4: sold 0, fed 400, starved 0, picked 50, left 91, cost 150
+      stage 5: sold 0, fed 400, starved 0, picked 250, left 23, cost 250
+      cocoons 400, owed 400: coats kept
+      """,
+  )
+}
+
+test "one more worm sold then costs the coats" with scenarios {
+  expect_account(
+    "1200 --deposit 40 --sell 2:801",
+    """
+      stage 1: sold 0, fed 1200, starved 0, picked 2, left 7, cost 162
+      stage 2: sold 801, fed 399, starved 0, picked 2, left 19, cost 54
+      stage 3: sold 0, fed 399, starved 0, picked 10, left 47, cost 90
+      stage 4: sold 0, fed 399, starved 0, picked 50, left 91, cost 150
+      stage 5: sold 0, fed 399, starved 0, picked 250, left 23, cost 250
+      cocoons 399, owed 400: coats pawned
+      """,
+  )
+}
