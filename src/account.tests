@@ -37,7 +37,7 @@ test "the account adds up, and tells the same season as the scroll's captions" (
     expect leaves_gone + left * leaf_count.pow(4 - scene) == mulberry.crowns[4].leaves.size
   }
 
-  ending = captions.of_ending(year)
+  ending = captions.of_ending(year, mulberry)
   [cocoons, owed] = numbers(lines[5]) else panic("a bad ending")
   var told: List<Int> = [cocoons, eggs, owed]
   if deposit > 0 { told.push(deposit) }

@@ -3,7 +3,7 @@
 part proofs/bargain
 
 import ./rule { LeafCount }
-import ./season { Deposit, Eggs }
+import ./season { Deposit, Eggs, Season }
 import ./selling { Sale }
 import ./tree { Scene, Tree, scene_count }
 
@@ -63,6 +63,39 @@ pub proof fn nothing_beats_the_best(eggs: Eggs, mulberry: Tree, deposit: Deposit
   if best(eggs, mulberry, deposit) returns chosen {
     worth_is_real(eggs, mulberry, deposit, chosen)
     prove is_preferred(eggs, mulberry, deposit, chosen, other)
+  }
+}
+
+// Whether the coats would be kept after this sale.
+pub spec fn saves_coats(eggs: Eggs, mulberry: Tree, deposit: Deposit, sale: Sale?) -> Bool {
+  opaque
+  held = holdings(eggs, mulberry, sale, scene_count)
+  held.worms > 0 and held.worms >= eggs.ceil_div(2) - deposit - held.earnings
+}
+
+// That's how the season that's really raised would end.
+pub proof fn saving_is_real(eggs: Eggs, mulberry: Tree, deposit: Deposit, sale: Sale?) {
+  require deposit <= season.price(eggs)
+
+  claim if season.raise(eggs, mulberry, sale, deposit) returns year {
+    (year.ending() is :cocoons) == saves_coats(eggs, mulberry, deposit, sale)
+  }
+
+  if season.raise(eggs, mulberry, sale, deposit) returns year {
+    holdings_are_real(eggs, mulberry, sale, year, scene_count - 1)
+    held = holdings(eggs, mulberry, sale, scene_count)
+    prove year.cocoons() == held.worms
+    prove year.earnings() == held.earnings
+  }
+}
+
+// Some worms were sold, and selling fewer at that stage, or none, would have kept the coats.
+pub spec fn was_oversold(year: Season, mulberry: Tree) -> Bool {
+  any scene in 1..scene_count {
+    any count in 0..year.stages[scene].sold.worms {
+      fewer: Sale? = if count > 0 { Sale { scene, count } } else { none }
+      saves_coats(year.eggs(), mulberry, year.deposit, fewer)
+    }
   }
 }
 

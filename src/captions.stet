@@ -1,7 +1,8 @@
 // The words on the scroll.
+import ./bargain
 import ./picking
 import ./season { Season, Stage }
-import ./tree { Scene }
+import ./tree { Scene, Tree }
 
 // `tally` gives the numbers, a line at a time.
 pub data Caption { title: Text, verse: Text, tally: List<Text> }
@@ -65,7 +66,15 @@ fn debt_words(year: Season) -> Str {
   }
 }
 
-pub fn of_ending(year: Season) -> Caption {
+pub fn of_ending(year: Season, mulberry: Tree) -> Caption {
+  proved require year.was_raised_on(mulberry)
+
+  // A sale is blamed just if it cost the coats, and hunger didn't.
+  claim (result.verse == "Not one went hungry, but too many were sold.")
+    == (year.ending() is :pawned_coats
+      and year.stages.all(stage => stage.starved() == 0)
+      and bargain.was_oversold(year, mulberry))
+
   var tally: List<Text> = [
     "{counted(year.cocoons(), "cocoon", "cocoons")} from {counted(year.eggs(), "egg", "eggs")}",
     "{year.debt().with_commas()} {debt_words(year)}",

@@ -1,9 +1,13 @@
 import ./rule
 import ./selling { Sale }
 
+fn standard_tree() -> Tree { tree.grow(rule.parse(rule.standard)) }
+
 fn standard_season(eggs: season.Eggs, sale: Sale? = none, deposit: season.Deposit = 0) -> Season {
-  season.raise(eggs, tree.grow(rule.parse(rule.standard)), sale, deposit)
+  season.raise(eggs, standard_tree(), sale, deposit)
 }
+
+fn standard_ending(year: Season) -> Caption { of_ending(year, standard_tree()) }
 
 test "a caption accounts for every leaf and every worm" {
   year = standard_season(600)
@@ -28,38 +32,39 @@ test "a tree with one leaf is just enough for a thousand hatchlings" {
 }
 
 test "the ending sets the cocoons against the debt" {
-  caption = of_ending(standard_season(601))
+  caption = standard_ending(standard_season(601))
   expect caption.title == "The road to the pawnshop"
   expect caption.tally == ["268 cocoons from 601 eggs", "301 owed for the eggs"]
 }
 
-expect of_ending(standard_season(0)).verse.starts_with("No eggs, no silk")
+expect standard_ending(standard_season(0)).verse.starts_with("No eggs, no silk")
 
 test "a sale is told in its own scene, and the ending gives the debt that it left" {
   year = standard_season(800, Sale { scene: 3, count: 401 })
   expect [0, 1, 2, 3, 4].map(scene => of_scene(year, scene).tally.size) == [2, 2, 2, 3, 2]
   expect of_scene(year, 3).tally[1..] == ["399 worms fed", "401 worms sold for 133 cocoons"]
-  expect of_ending(year).tally == ["336 cocoons from 800 eggs", "267 paid from the harvest"]
+  expect standard_ending(year).tally == ["336 cocoons from 800 eggs", "267 paid from the harvest"]
 }
 
 test "the debt is called owed just if the coats are pawned" {
-  expect of_ending(standard_season(600)).tally[1] == "300 paid from the harvest"
-  expect of_ending(standard_season(800)).tally[1] == "400 owed for the eggs"
-  expect of_ending(standard_season(800, Sale { scene: 1, count: 700 })).tally[1]
+  expect standard_ending(standard_season(600)).tally[1] == "300 paid from the harvest"
+  expect standard_ending(standard_season(800)).tally[1] == "400 owed for the eggs"
+  expect standard_ending(standard_season(800, Sale { scene: 1, count: 700 })).tally[1]
     == "260 still owed after the sale"
 }
 
 test "a deposit is the ending's last line, whether or not it saves the coats" {
-  expect of_ending(standard_season(800, deposit: 304)).tally
+  expect standard_ending(standard_season(800, deposit: 304)).tally
     == ["96 cocoons from 800 eggs", "96 paid from the harvest", "304 paid as a deposit"]
-  expect of_ending(standard_season(5000, deposit: 1200)).tally
+  expect standard_ending(standard_season(5000, deposit: 1200)).tally
     == ["0 cocoons from 5,000 eggs", "1,300 owed for the eggs", "1,200 paid as a deposit"]
 }
 
 test "a sale that's worth more than was owed is told at its full price" {
   year = standard_season(800, Sale { scene: 3, count: 401 }, 400)
   expect of_scene(year, 3).tally[2] == "401 worms sold for 133 cocoons"
-  expect of_ending(year).tally[..2] == ["336 cocoons from 800 eggs", "0 paid from the harvest"]
+  expect standard_ending(year).tally[..2]
+    == ["336 cocoons from 800 eggs", "0 paid from the harvest"]
 }
 
 test "a caption gives the worms that were really sold, even for nothing" {
@@ -72,5 +77,5 @@ test "no verse takes sold worms for hungry ones" {
     each((700, "A few leaves. Who would miss them?"), (800, "The house is quiet."))
   year = standard_season(800, Sale { scene: 1, count })
   expect of_scene(year, 1).verse == expected
-  expect of_ending(year).verse == "Not one went hungry, but too many were sold."
+  expect standard_ending(year).verse == "Not one went hungry, but too many were sold."
 }

@@ -26,7 +26,7 @@ pub fn paint(branching: Rule, mulberry: Tree, year: Season) -> Text uses nothing
 
   var panels: List<Panel> = [title_panel(branching, year)]
   for scene in 0..scene_count { panels.push(scene_panel(mulberry, year, scene)) }
-  panels.push(ending_panel(year))
+  panels.push(ending_panel(mulberry, year))
 
   var width = 0.0, paintings = List<Html>()
   for panel in panels {
@@ -100,14 +100,16 @@ fn scene_panel(mulberry: Tree, year: Season, scene: Scene) -> Panel {
   }
 }
 
-fn ending_panel(year: Season) -> Panel {
+fn ending_panel(mulberry: Tree, year: Season) -> Panel {
+  proved require year.was_raised_on(mulberry)
+
   (character, tableau) = match year.ending() {
     :cocoons => (Character.silk, endings.harvest(year.cocoons()))
     :pawned_coats => (Character.coat, endings.pawning())
   }
 
   // The seal is stamped under the caption's last line.
-  caption = captions.of_ending(year)
+  caption = captions.of_ending(year, mulberry)
   seal_top = -452 + tally_spacing * caption.tally.size
   Panel {
     width: tableau.width,

@@ -103,7 +103,7 @@ spec fn follows(earlier: Stage, later: Stage, leaf_count: rule.LeafCount) -> Boo
 }
 
 pub type Season { pub readonly stages: List<Stage>, pub readonly deposit: Deposit }
-  claim @stages.size == scene_count
+  claim @stages.size == scene_count and @stages[0].worms >= 0
   claim every stage in @stages { stage.sold.cocoons >= 0 }
 
 // Each leaf of this tree has one fate. None of the sapling's is lost, and each later stage follows
