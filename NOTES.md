@@ -20,6 +20,7 @@
 13. `--deposit 0` gives exactly the same scroll and account as no deposit.
 14. With the same STAGE:COUNT, or with no sale, a larger deposit never costs a household its coats.
 15. A deposit only lowers the debt. It's never counted or painted among the season's cocoons.
+16. The ending says that too many were sold only if selling fewer would have kept the coats.
 
 ## Other rules that a user would notice
 - The scroll reads from the left.
@@ -37,6 +38,7 @@
 - A deposit may have leading zeros, but no sign or commas.
 - A scene's caption gives a sale's full price, even if that's more than was owed.
 - If the coats are kept, with or without a sale, the ending gives the debt as "paid from the harvest". If they're pawned, it's "owed".
+- If a sale ends in pawned coats with no worm starved, the verse is "Not one went hungry, but too many were sold." just if fewer at that same stage, or none, would have kept the coats with the same deposit. Otherwise it's "Not one went hungry, and still it was not enough."
 - A deposit above 0 is the last line of the ending's caption, and the seal is stamped a line lower to make room.
 - The trays follow the number of eggs. The share of them that's empty is the share of worms that have starved or been sold, rounded down to whole trays, so some can go with no tray empty.
 - In the last scene the child sits on the highest stout joint between the trunk and the highest living twig, and holds the last leaf only if the tree was stripped in that scene.

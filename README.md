@@ -71,6 +71,7 @@ These hold for every rule that's accepted, any number of eggs, any deposit up to
 - The coats are kept just if at least one cocoon was spun and the cocoons cover what's owed.
 - With the same STAGE:COUNT, or no sale, a larger deposit gives the same cocoons and the same price for the worms, and never costs the coats.
 - For a given deposit, `--sell best` makes cocoons minus what's owed as great as it can be. Ties go to no sale, then the fewest worms, then the earliest stage, even if that loses coats that a tied sale would keep.
+- The ending's verse says that too many were sold just if the coats are pawned, no worm starved, and selling fewer at that stage, or none, would have kept them with the same deposit. The other verses are only tested.
 
 **The ink**
 - Every branch and leaf of the unpicked tree is given to the black or to the pale, exactly once. It's pale just if it is, or grew from, a leaf that was picked or lost.
@@ -82,7 +83,7 @@ These hold for every rule that's accepted, any number of eggs, any deposit up to
 - **The picking order,** which puts the highest and farthest leaves first until the last stage.
 - **The numbers** of bites in a leaf and in a meal. A plain string-rewriting model checks the counts of wood, leaves and cocoons that they lead to.
 - **The account's text,** and that its numbers are those of the scroll's captions. Both are written from one season. The costs are only proved in total, and each one is tested.
-- **The captions and all the painting.** The proofs stop at the lists of black and pale marks, and at the choice of ending. Tests read the SVG back, and check that:
+- **The captions and all the painting.** The proofs stop at the lists of black and pale marks, and at the choice of ending and of that one verse. Tests read the SVG back, and check that:
   - each mark is painted in its place and its ink, and black and pale are stroke for stroke the tree of a scroll with no eggs
   - leaves that share a tip point different ways, so none lies exactly under another there
   - the wash is behind the ink and far paler, but still darkens the silk

@@ -1,5 +1,5 @@
-// Finds the best sale by trying them all. How many leaves are picked never depends on which ones
-// were, so a trial only counts, and is far quicker than a season on the tree.
+// Weighs sales by trying them all. How many leaves are picked never depends on which ones were, so
+// a trial only counts, and is far quicker than a season on the tree.
 part proofs/bargain
 
 import ./rule { LeafCount }
@@ -14,7 +14,7 @@ pub fn best(eggs: Eggs, mulberry: Tree, deposit: Deposit = 0) -> Sale? uses noth
 
   // However many eggs there are, only those that the sapling can feed live to be sold.
   hatchlings = season.meal(eggs, mulberry.crowns[0].leaves.size, 0).fed
-  var chosen: Sale? = none, most = margin(eggs, mulberry, deposit, none)
+  var chosen: Sale? = none, most = trial(eggs, mulberry, deposit, none).margin
   for count in 1..hatchlings + 1 {
     invariant most == worth(eggs, mulberry, deposit, chosen)
       and leads(eggs, mulberry, deposit, chosen, count, 1)
@@ -24,7 +24,7 @@ pub fn best(eggs: Eggs, mulberry: Tree, deposit: Deposit = 0) -> Sale? uses noth
         and leads(eggs, mulberry, deposit, chosen, count, scene)
 
       sale = Sale { scene, count }
-      offered = margin(eggs, mulberry, deposit, sale)
+      offered = trial(eggs, mulberry, deposit, sale).margin
       if offered > most { (chosen, most) = (sale, offered) }
     }
   }
@@ -91,17 +91,43 @@ pub proof fn saving_is_real(eggs: Eggs, mulberry: Tree, deposit: Deposit, sale: 
 
 // Some worms were sold, and selling fewer at that stage, or none, would have kept the coats.
 pub spec fn was_oversold(year: Season, mulberry: Tree) -> Bool {
-  any scene in 1..scene_count {
-    any count in 0..year.stages[scene].sold.worms {
-      fewer: Sale? = if count > 0 { Sale { scene, count } } else { none }
-      saves_coats(year.eggs(), mulberry, year.deposit, fewer)
-    }
+  any other: Sale? {
+    sells_fewer(other, year) and saves_coats(year.eggs(), mulberry, year.deposit, other)
   }
 }
 
-// The cocoons that would be spun, minus what would be owed.
-fn margin(eggs: Eggs, mulberry: Tree, deposit: Deposit, sale: Sale?) -> Int {
-  claim result == worth(eggs, mulberry, deposit, sale)
+pub spec fn sells_fewer(other: Sale?, year: Season) -> Bool {
+  if other is some(offer) {
+    offer.count < year.stages[offer.scene].sold.worms
+  } else {
+    year.stages[1..].any(stage => stage.sold.worms > 0)
+  }
+}
+
+pub fn sold_too_many(year: Season, mulberry: Tree) -> Bool uses nothing {
+  claim result == was_oversold(year, mulberry)
+
+  for scene in 1..scene_count {
+    invariant none_saves_before(year, mulberry, scene, 0)
+
+    for count in 0..year.stages[scene].sold.worms {
+      invariant none_saves_before(year, mulberry, scene, count)
+
+      fewer: Sale? = if count > 0 { Sale { scene, count } } else { none }
+      prove sells_fewer(fewer, year)
+      if trial(year.eggs(), mulberry, year.deposit, fewer).keeps_coats { return true }
+    }
+  }
+
+  false
+}
+
+// `margin` is the cocoons that would be spun, minus what would be owed.
+data Outcome { margin: Int, keeps_coats: Bool }
+
+fn trial(eggs: Eggs, mulberry: Tree, deposit: Deposit, sale: Sale?) -> Outcome {
+  claim result.margin == worth(eggs, mulberry, deposit, sale)
+  claim result.keeps_coats == saves_coats(eggs, mulberry, deposit, sale)
 
   var stock = Stock { worms: eggs, leaves: mulberry.crowns[0].leaves.size, earnings: 0 }
   for scene in 0..scene_count {
@@ -110,7 +136,8 @@ fn margin(eggs: Eggs, mulberry: Tree, deposit: Deposit, sale: Sale?) -> Int {
     stock = stock.after(scene, sale, mulberry.leaf_count)
   }
 
-  stock.worms - season.owed(eggs, deposit, stock.earnings)
+  debt = season.owed(eggs, deposit, stock.earnings)
+  Outcome { margin: stock.worms - debt, keeps_coats: season.keeps_coats(stock.worms, debt) }
 }
 
 // What the household has as a stage begins.

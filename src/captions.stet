@@ -91,10 +91,12 @@ pub fn of_ending(year: Season, mulberry: Tree) -> Caption {
       title: "The road to the pawnshop",
       verse: if year.eggs() == 0 {
         "No eggs, no silk, and rice must still be bought."
-      } else if year.stages.all(stage => stage.starved() == 0) {
+      } else if year.stages.any(stage => stage.starved() != 0) {
+        "The silk has failed. Winter is a long way off, they say."
+      } else if bargain.sold_too_many(year, mulberry) {
         "Not one went hungry, but too many were sold."
       } else {
-        "The silk has failed. Winter is a long way off, they say."
+        "Not one went hungry, and still it was not enough."
       },
       tally,
     }

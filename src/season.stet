@@ -34,6 +34,9 @@ pub fn owed(eggs: Int, deposit: Deposit, earnings: Int) -> Int {
   max(price(eggs) - deposit - earnings, 0)
 }
 
+// A household that spins nothing loses its coats, even if it owes nothing.
+pub fn keeps_coats(cocoons: Int, debt: Int) -> Bool { cocoons > 0 and cocoons >= debt }
+
 // The bites that one worm needs at each stage.
 pub const appetites: [Int; scene_count] = [1, 5, 25, 125, 625]
 
@@ -256,7 +259,7 @@ pub fn Season.ending(self) -> Ending {
   // A household that brought all its worms through never loses its coats.
   claim if @cocoons() == @eggs() and @eggs() > 0 { result is :cocoons }
 
-  if @cocoons() > 0 and @cocoons() >= @debt() { :cocoons } else { :pawned_coats }
+  if keeps_coats(@cocoons(), @debt()) { :cocoons } else { :pawned_coats }
 }
 
 // With the same sale, or none, a larger deposit spins the same cocoons, never adds to the debt, and

@@ -65,6 +65,22 @@ spec fn leads(
   }
 }
 
+// None of the smaller sales that come before this scene and count would have kept the coats.
+spec fn none_saves_before(year: Season, mulberry: Tree, scene: Int, count: Int) -> Bool {
+  every other: Sale? {
+    is_tried = if other is some(offer) {
+      offer.scene < scene or (offer.scene == scene and offer.count < count)
+    } else {
+      count > 0
+        or any earlier in 1..scene_count { earlier < scene and year.stages[earlier].sold.worms > 0 }
+    }
+
+    if is_tried and sells_fewer(other, year) {
+      not saves_coats(year.eggs(), mulberry, year.deposit, other)
+    }
+  }
+}
+
 proof fn only_the_living_sell(
   eggs: Eggs,
   mulberry: Tree,
@@ -92,13 +108,7 @@ proof fn only_the_living_sell(
   }
 }
 
-proof fn holdings_are_real(
-  eggs: Eggs,
-  mulberry: Tree,
-  sale: Sale?,
-  year: season.Season,
-  scene: Scene,
-) {
+proof fn holdings_are_real(eggs: Eggs, mulberry: Tree, sale: Sale?, year: Season, scene: Scene) {
   require year.stages[0].worms == eggs, year.was_raised_on(mulberry)
   require every each in 0..scene_count { year.is_counted(each, mulberry, sale) }
   decreases scene
