@@ -343,3 +343,45 @@ test "one more worm sold then costs the coats" with scenarios {
       """,
   )
 }
+
+test "of two equal sales, the best is the one that keeps the coats" with scenarios {
+  expect_account(
+    "4204 --rule F[+L]-L --deposit 1127 --sell best",
+    """
+      stage 1: sold 0, fed 4204, starved 0, picked 5, left 11, cost 80
+      stage 2: sold 4036, fed 168, starved 0, picked 1, left 21, cost 8
+      stage 3: sold 0, fed 168, starved 0, picked 5, left 37, cost 20
+      stage 4: sold 0, fed 168, starved 0, picked 21, left 53, cost 42
+      stage 5: sold 0, fed 168, starved 0, picked 105, left 1, cost 105
+      cocoons 168, owed 168: coats kept
+      """,
+  )
+}
+
+test "with a cocoon less paid down, no sale keeps them" with scenarios {
+  expect_account(
+    "4204 --rule F[+L]-L --deposit 1126 --sell best",
+    """
+      stage 1: sold 0, fed 4204, starved 0, picked 5, left 11, cost 80
+      stage 2: sold 0, fed 4204, starved 0, picked 22, left 0, cost 176
+      stage 3: sold 3904, fed 0, starved 300, picked 0, left 0, cost 0
+      stage 4: sold 0, fed 0, starved 0, picked 0, left 0, cost 0
+      stage 5: sold 0, fed 0, starved 0, picked 0, left 0, cost 0
+      cocoons 0, owed 0: coats pawned
+      """,
+  )
+}
+
+test "with a cocoon more, there's no tie" with scenarios {
+  expect_account(
+    "4204 --rule F[+L]-L --deposit 1128 --sell best",
+    """
+      stage 1: sold 0, fed 4204, starved 0, picked 5, left 11, cost 80
+      stage 2: sold 4036, fed 168, starved 0, picked 1, left 21, cost 8
+      stage 3: sold 0, fed 168, starved 0, picked 5, left 37, cost 20
+      stage 4: sold 0, fed 168, starved 0, picked 21, left 53, cost 42
+      stage 5: sold 0, fed 168, starved 0, picked 105, left 1, cost 105
+      cocoons 168, owed 167: coats kept
+      """,
+  )
+}
