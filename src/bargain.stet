@@ -66,6 +66,21 @@ pub proof fn nothing_beats_the_best(eggs: Eggs, mulberry: Tree, deposit: Deposit
   }
 }
 
+// If any sale would keep the coats, or selling nothing would, so does the best.
+pub proof fn the_best_keeps_the_coats(eggs: Eggs, mulberry: Tree, deposit: Deposit, other: Sale?) {
+  require deposit <= season.price(eggs)
+
+  claim if best(eggs, mulberry, deposit) returns chosen {
+    if season.raise(eggs, mulberry, chosen, deposit) returns ours {
+      if season.raise(eggs, mulberry, other, deposit) returns theirs {
+        if theirs.ending() is :cocoons { ours.ending() is :cocoons }
+      }
+    }
+  }
+
+  nothing_beats_the_best(eggs, mulberry, deposit, other)
+}
+
 // Whether the coats would be kept after this sale.
 pub spec fn saves_coats(eggs: Eggs, mulberry: Tree, deposit: Deposit, sale: Sale?) -> Bool {
   opaque
