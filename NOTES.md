@@ -2,7 +2,6 @@
 
 ## Open questions
 - Should the household get anything back when a deposit and a sale come to more than the eggs' price? For now it doesn't. Rule 10 says that what's owed is never negative, so the debt stops at 0, and the rest of the sale's price counts for nothing, even to `--sell best`.
-- Should `--sell best` settle a tie in favor of the coats? With a deposit, a sale that leaves no cocoons and no debt can tie with one whose cocoons just cover the debt. Rule 11 counts them as equally well off, and for now the fewest worms still win, so `4204 --rule 'F[+L]-L' --deposit 1127 --sell best` pawns coats that a larger sale would keep.
 
 ## Rules that must always hold
 1. In every scene, the black and the pale together are exactly the tree that would have grown unpicked.
@@ -21,6 +20,7 @@
 14. With the same STAGE:COUNT, or with no sale, a larger deposit never costs a household its coats.
 15. A deposit only lowers the debt. It's never counted or painted among the season's cocoons.
 16. The ending says that too many were sold only if selling fewer would have kept the coats.
+17. If any sale, or selling nothing, would keep the coats, `--sell best` keeps them with the same deposit.
 
 ## Other rules that a user would notice
 - The scroll reads from the left.

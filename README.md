@@ -35,7 +35,7 @@ A leaf is 1,000 bites. A worm needs 1 bite at its first stage, then 5, 25, 125 a
 ## The sale
 `--sell STAGE:COUNT` sells worms once, just before the picking at a stage from 2 to 5. If fewer than COUNT are alive, all are sold. The debt falls by a cocoon for every 5 worms sold at stage 2, 4 at stage 3, 3 at stage 4 or 2 at stage 5, rounded down, but never below 0. The coats are kept just if there's at least one cocoon and the cocoons cover what's still owed, so selling too many can cost them.
 
-`--sell best` chooses the sale, or none, that makes cocoons minus what's owed greatest. Ties go to the fewest worms, then the earliest stage. A deposit can change its choice, since a sale is worth no more than is left owing.
+`--sell best` chooses the sale, or none, that makes cocoons minus what's owed greatest. Ties go to keeping the coats, then the fewest worms, then the earliest stage. A deposit can change its choice, since a sale is worth no more than is left owing.
 
 ## The account
 `--account` gives the season as text in place of the scroll, printed or saved by `--out`. This is `800 --sell 4:401 --account`:
@@ -70,7 +70,8 @@ These hold for every rule that's accepted, any number of eggs, any deposit up to
 - The five costs and the leaves left at the end add up to the unpicked tree's leaves in the last scene.
 - The coats are kept just if at least one cocoon was spun and the cocoons cover what's owed.
 - With the same STAGE:COUNT, or no sale, a larger deposit gives the same cocoons and the same price for the worms, and never costs the coats.
-- For a given deposit, `--sell best` makes cocoons minus what's owed as great as it can be. Ties go to no sale, then the fewest worms, then the earliest stage, even if that loses coats that a tied sale would keep.
+- For a given deposit, `--sell best` makes cocoons minus what's owed as great as it can be. Ties go to keeping the coats, then no sale, then the fewest worms, then the earliest stage.
+- If any sale, or selling nothing, would keep the coats, `--sell best` keeps them with the same deposit.
 - The ending's verse says that too many were sold just if the coats are pawned, no worm starved, and selling fewer at that stage, or none, would have kept them with the same deposit. The other verses are only tested.
 
 **The ink**

@@ -8,24 +8,24 @@ import ./selling { Sale }
 import ./tree { Scene, Tree, scene_count }
 
 // The sale that makes cocoons minus what's owed greatest, or none if no sale beats selling nothing.
-// Ties go to the fewest worms, then the earliest stage.
+// Ties go to keeping the coats, then the fewest worms, then the earliest stage.
 pub fn best(eggs: Eggs, mulberry: Tree, deposit: Deposit = 0) -> Sale? uses nothing {
   claim every other: Sale? { is_preferred(eggs, mulberry, deposit, result, other) }
 
   // However many eggs there are, only those that the sapling can feed live to be sold.
   hatchlings = season.meal(eggs, mulberry.crowns[0].leaves.size, 0).fed
-  var chosen: Sale? = none, most = trial(eggs, mulberry, deposit, none).margin
+  var chosen: Sale? = none, to_beat = trial(eggs, mulberry, deposit, none)
   for count in 1..hatchlings + 1 {
-    invariant most == worth(eggs, mulberry, deposit, chosen)
+    invariant to_beat.follows_from(eggs, mulberry, deposit, chosen)
       and leads(eggs, mulberry, deposit, chosen, count, 1)
 
     for scene in 1..scene_count {
-      invariant most == worth(eggs, mulberry, deposit, chosen)
+      invariant to_beat.follows_from(eggs, mulberry, deposit, chosen)
         and leads(eggs, mulberry, deposit, chosen, count, scene)
 
       sale = Sale { scene, count }
-      offered = trial(eggs, mulberry, deposit, sale).margin
-      if offered > most { (chosen, most) = (sale, offered) }
+      offered = trial(eggs, mulberry, deposit, sale)
+      if offered.beats(to_beat) { (chosen, to_beat) = (sale, offered) }
     }
   }
 
@@ -46,7 +46,8 @@ pub fn best(eggs: Eggs, mulberry: Tree, deposit: Deposit = 0) -> Sale? uses noth
 }
 
 // In the season that's really raised, no sale leaves the household better off, nor does selling
-// nothing. Any that does as well offers more worms, or as many and no earlier.
+// nothing. Any that does as well either loses coats that the best keeps, or ends the same way and
+// offers more worms, or as many and no earlier.
 pub proof fn nothing_beats_the_best(eggs: Eggs, mulberry: Tree, deposit: Deposit, other: Sale?) {
   require deposit <= season.price(eggs)
 
@@ -54,14 +55,22 @@ pub proof fn nothing_beats_the_best(eggs: Eggs, mulberry: Tree, deposit: Deposit
     if season.raise(eggs, mulberry, chosen, deposit) returns ours {
       if season.raise(eggs, mulberry, other, deposit) returns theirs {
         lead = (ours.cocoons() - ours.debt()) - (theirs.cocoons() - theirs.debt())
-        lead > 0 or (lead == 0 and place(chosen) <= place(other))
+        wins_tie = if ours.ending() == theirs.ending() {
+          place(chosen) <= place(other)
+        } else {
+          ours.ending() is :cocoons
+        }
+
+        lead > 0 or (lead == 0 and wins_tie)
       }
     }
   }
 
   worth_is_real(eggs, mulberry, deposit, other)
+  saving_is_real(eggs, mulberry, deposit, other)
   if best(eggs, mulberry, deposit) returns chosen {
     worth_is_real(eggs, mulberry, deposit, chosen)
+    saving_is_real(eggs, mulberry, deposit, chosen)
     prove is_preferred(eggs, mulberry, deposit, chosen, other)
   }
 }
@@ -140,9 +149,12 @@ pub fn sold_too_many(year: Season, mulberry: Tree) -> Bool uses nothing {
 // `margin` is the cocoons that would be spun, minus what would be owed.
 data Outcome { margin: Int, keeps_coats: Bool }
 
+fn Outcome.beats(self, other: Outcome) -> Bool {
+  (@margin, @keeps_coats) > (other.margin, other.keeps_coats)
+}
+
 fn trial(eggs: Eggs, mulberry: Tree, deposit: Deposit, sale: Sale?) -> Outcome {
-  claim result.margin == worth(eggs, mulberry, deposit, sale)
-  claim result.keeps_coats == saves_coats(eggs, mulberry, deposit, sale)
+  claim result.follows_from(eggs, mulberry, deposit, sale)
 
   var stock = Stock { worms: eggs, leaves: mulberry.crowns[0].leaves.size, earnings: 0 }
   for scene in 0..scene_count {

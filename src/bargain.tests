@@ -1,7 +1,14 @@
 fn tree_with(leaf_count: LeafCount) -> Tree { tree.grow(rule.parse("F{"L".repeat(leaf_count)}")) }
 
-// Cocoons minus what's owed, from the ticket's words. It shares no code with the season.
-fn modeled_margin(eggs: Int, leaf_count: Int, deposit: Int, sale_stage: Int, count: Int) -> Int {
+// What's owed minus the cocoons, and whether the coats are pawned, from the ticket's words. It
+// shares no code with the season.
+fn modeled_loss(
+  eggs: Int,
+  leaf_count: Int,
+  deposit: Int,
+  sale_stage: Int,
+  count: Int,
+) -> (Int, Bool) {
   var worms = eggs
   var owed = (eggs + 1) / 2 - deposit
   var leaves = [1, 16, 9, 16][leaf_count - 1]
@@ -17,30 +24,30 @@ fn modeled_margin(eggs: Int, leaf_count: Int, deposit: Int, sale_stage: Int, cou
     bites *= 5
   }
 
-  worms - owed
+  (owed - worms, worms == 0 or worms < owed)
 }
 
 type FewEggs = Int where 0 <= it <= 20_000
 
 fn expect_best_as_modeled(eggs: Eggs, leaf_count: LeafCount, deposit: Deposit) {
-  var first = (-modeled_margin(eggs, leaf_count, deposit, 0, 0), 0, 0)
+  var first = (modeled_loss(eggs, leaf_count, deposit, 0, 0), 0, 0)
   for stage in 2..=5 {
     for count in 1..=eggs + 1 {
-      rank = (-modeled_margin(eggs, leaf_count, deposit, stage, count), count, stage)
+      rank = (modeled_loss(eggs, leaf_count, deposit, stage, count), count, stage)
       if rank < first { first = rank }
     }
   }
 
-  (shortfall, count, stage) = first
+  (loss, count, stage) = first
   mulberry = tree_with(leaf_count)
   sale = best(eggs, mulberry, deposit)
   expect sale == if count == 0 { none } else { Sale { scene: stage - 1, count } }
 
   year = season.raise(eggs, mulberry, sale, deposit)
-  expect year.debt() - year.cocoons() == shortfall
+  expect (year.debt() - year.cocoons(), year.ending() is :pawned_coats) == loss
 }
 
-test "the best sale has the greatest margin, then the fewest worms, then the earliest stage" (
+test "the best sale has the greatest margin, then the coats, the fewest worms and the earliest stage" (
   eggs: FewEggs,
   leaf_count: LeafCount,
 ) {
@@ -57,14 +64,18 @@ test "no worm is sold just to earn more than is owed" {
   expect best(800, tree_with(3), 400) == Sale { scene: 1, count: 336 }
 }
 
-// NOTES.md asks the owner about this one.
-test "a tie goes to the fewest worms, even if selling more would keep the coats" {
+test "a tie goes to keeping the coats, even if that takes more worms" {
   mulberry = tree_with(2)
-  expect best(4204, mulberry, 1127) == Sale { scene: 2, count: 3900 }
+  expect best(4204, mulberry, 1127) == Sale { scene: 1, count: 4036 }
 
   (scene, count, cocoons) = each((2, 3900, 0), (1, 4036, 168))
   year = season.raise(4204, mulberry, Sale { scene, count }, 1127)
   expect year.cocoons() == cocoons and year.debt() == cocoons
+}
+
+// Drawn deposits seldom land on such a tie.
+test "the model agrees at that tie, and on either side of it" {
+  expect_best_as_modeled(4204, 2, each(1126..=1128))
 }
 
 test "with the most eggs that can be counted, it's best to sell every hatchling that lived" {

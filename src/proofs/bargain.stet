@@ -34,7 +34,18 @@ spec fn worth(eggs: Eggs, mulberry: Tree, deposit: Deposit, sale: Sale?) -> Int 
   held.worms - max(eggs.ceil_div(2) - deposit - held.earnings, 0)
 }
 
-// The order in which ties are settled: no sale, then by count, then by scene.
+spec fn Outcome.follows_from(
+  self,
+  eggs: Eggs,
+  mulberry: Tree,
+  deposit: Deposit,
+  sale: Sale?,
+) -> Bool {
+  @margin == worth(eggs, mulberry, deposit, sale)
+    and @keeps_coats == saves_coats(eggs, mulberry, deposit, sale)
+}
+
+// The order of ties that the coats don't settle: no sale, then by count, then by scene.
 spec fn place(sale: Sale?) -> Int {
   if sale is some(offer) { offer.count * scene_count + offer.scene } else { 0 }
 }
@@ -47,7 +58,10 @@ spec fn is_preferred(
   other: Sale?,
 ) -> Bool {
   (ours, theirs) = (worth(eggs, mulberry, deposit, chosen), worth(eggs, mulberry, deposit, other))
-  ours > theirs or (ours == theirs and place(chosen) <= place(other))
+  we_keep = saves_coats(eggs, mulberry, deposit, chosen)
+  they_keep = saves_coats(eggs, mulberry, deposit, other)
+  wins_tie = if we_keep == they_keep { place(chosen) <= place(other) } else { we_keep }
+  ours > theirs or (ours == theirs and wins_tie)
 }
 
 // It's the best of those that come before this count and scene.
