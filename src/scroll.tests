@@ -412,6 +412,24 @@ test "nor where leaves come full circle, meet from different shoots, or all shar
   )
 }
 
+// Only the first scene is painted, which is far quicker than a scroll.
+fn first_scene(eggs: Eggs, text: Str) -> List<Daub> {
+  mulberry = tree.grow(rule.parse(text))
+  daubs(scene_panel(mulberry, season.raise(eggs, mulberry), 0).painting.xml())
+}
+
+fn expect_picking_to_show(eggs: Eggs, text: Str) {
+  (painted, blade) = (first_scene(eggs, text), viewing.blade_in(portrait.leaf_shape.xml()))
+  black_leaves = tree_daubs(painted, 0, "black", "use")
+  picked = tree_daubs(painted, 0, "picked", "use")
+  clearest = picked.map(leaf => leaf.share_clear_of(black_leaves, blade)).max()
+  expect (clearest else panic("nothing was picked")) >= 0.5
+}
+
+test "black leaves don't hide the first scene's picking" {
+  expect_picking_to_show(300, each(rule.standard, "FF[+L][-L]L", "F[+L][-L]L"))
+}
+
 test "a neighbor carries trays of worms away, just in the scene of the sale" {
   scene = each(1..5)
   picture = svg(600, sale: Sale { scene, count: each(1, 600) })

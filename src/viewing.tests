@@ -42,6 +42,77 @@ pub fn Daub.area(self) -> F64 {
   twice.abs() / 2.0
 }
 
+// Whether a point is inside an outline, by how many times that winds around it.
+fn encloses(corners: [Pixel], point: Pixel) -> Bool {
+  var windings = 0
+  for at, from in corners {
+    to = corners[(at + 1) % corners.size]
+    side = (to - from).cross(point - from)
+    if from.y <= point.y < to.y and side > 0.0 { windings += 1 }
+    if to.y <= point.y < from.y and side < 0.0 { windings -= 1 }
+  }
+
+  windings != 0
+}
+
+// The outline of the blade that every leaf copies. It's the curves of that path, and the straight
+// lines before and after them are the stalk.
+pub fn blade_in(svg: Str) -> List<Pixel> {
+  (_, some(rest)) = svg.cut_text("id='leaf' d='") else panic("the leaf isn't defined")
+  (stalk, some(curves)) = rest.cut('\'').0.cut_last('V').0.cut('C') else panic("it has no curves")
+  [x, _, y] = path_numbers(stalk) else panic("its stalk isn't a move and a line")
+  var corners: List<Pixel> = [vec2(x, y)]
+  for curve in path_numbers(curves).chunks(6) {
+    from = corners[corners.size - 1]
+    [leaving, arriving, to] =
+      curve.chunks(2).map(pair => vec2(pair[0], pair[1])) else panic("a curve has three points")
+    for step in 1..=5 {
+      t = F64(step) / 5.0
+      middle = leaving.mix(arriving, t)
+      corners.push(from.mix(leaving, t).mix(middle, t).mix(middle.mix(arriving.mix(to, t), t), t))
+    }
+  }
+
+  corners
+}
+
+fn path_numbers(path: Str) -> List<F64> {
+  spaced = path.replace("-", " -").replace("M", " ").replace("V", " ").replace("C", " ")
+  numbers(spaced) else panic("can't follow {path}")
+}
+
+// Where a point of the defined leaf falls in this copy of it.
+fn Daub.on_leaf(self, point: Pixel) -> Pixel {
+  down = (@outline[0] - @outline[1]) / 1.15
+  @origin + vec2(down.y, -down.x) * point.x + down * point.y
+}
+
+// The share of this leaf's blade that none of these leaves or strokes covers.
+pub fn Daub.share_clear_of(self, others: [Daub], blade: [Pixel]) -> F64 {
+  var clear = List<Pixel>()
+  for row in 0..30 {
+    for column in -10..10 {
+      spot = vec2(F64(column) + 0.5, -F64(row)) * 0.04
+      if encloses(blade, spot) { clear.push(@on_leaf(spot)) }
+    }
+  }
+
+  whole = clear.size
+  for other in others {
+    cover = if other.tag == "use" {
+      blade.map(corner => other.on_leaf(corner))
+    } else {
+      other.outline
+    }
+
+    var low = cover[0], high = cover[0]
+    for corner in cover { (low, high) = (low.min(corner), high.max(corner)) }
+    clear.retain(spot => spot.max(low).min(high) != spot or not encloses(cover, spot))
+  }
+
+  F64(clear.size) / F64(whole)
+}
+
 // Whether boxes of this size, one at each place, all stay clear of one another.
 pub fn are_apart(places: [Pixel], width: F64, height: F64) -> Bool {
   for at, one in places {
@@ -176,4 +247,15 @@ test "a daub takes its place and its ink from the groups around it" {
   expect stroke.fill == "#222222" and (stroke.fill_opacity, stroke.group_opacity) == (0.2, 0.25)
   expect (leaf.outline[1] - vec2(28.0, 5.0)).length() < 1e-9 and leaf.classes.is_empty()
   expect leaf.fill == "#111111" and (leaf.fill_opacity, leaf.group_opacity) == (1.0, 1.0)
+}
+
+test "a blade is hidden by just what lies on it" {
+  picture = """
+    <svg><defs><path id='leaf' d='M0 0V-.4C-.4-.4-.4-1 0-1C.4-1 .4-.4 0-.4V0Z'/></defs>
+    <use transform='rotate(90) scale(20)'/><use transform='rotate(-90) scale(20)'/>
+    <path d='M0 0 30 0 30 10 0 10Z'/></svg>
+    """
+  [leaf, opposite, stroke] = daubs(picture) else panic("three things are painted")
+  shares = [leaf, opposite, stroke].map(other => leaf.share_clear_of([other], blade_in(picture)))
+  expect shares == [0.0, 1.0, 0.5]
 }
