@@ -1,6 +1,7 @@
+import random
 import ./season { Deposit, Eggs }
 import ./selling { Sale }
-import ./spelling { spell }
+import ./spelling { drawn_rule, has_leaf_on_wood, spell }
 import ./viewing { Daub, Pixel, darkness, daubs }
 
 fn svg(eggs: Eggs, text: Str = rule.standard, sale: Sale? = none, deposit: Deposit = 0) -> Text {
@@ -428,6 +429,20 @@ fn expect_picking_to_show(eggs: Eggs, text: Str) {
 
 test "black leaves don't hide the first scene's picking" {
   expect_picking_to_show(300, each(rule.standard, "FF[+L][-L]L", "F[+L][-L]L"))
+}
+
+test "whatever the rule, if a leaf stands on its wood, the first scene's picking can be seen" (
+  seed: u32,
+) {
+  set_time_limit(120s)
+  var rng = random.new(seed)
+  for _ in 0..4 {
+    text = drawn_rule(edit rng)
+    if not has_leaf_on_wood(rule.parse(text).steps) { continue }
+
+    // One leaf is picked for the first of these, and up to all of them for the second.
+    for eggs in [1, 1 + rng.below(16_000)] { expect_picking_to_show(eggs, text) }
+  }
 }
 
 test "a neighbor carries trays of worms away, just in the scene of the sale" {
