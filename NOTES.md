@@ -2,6 +2,7 @@
 
 ## Open questions
 - Should the household get anything back when a deposit and a sale come to more than the eggs' price? For now it doesn't. Rule 10 says that what's owed is never negative, so the debt stops at 0, and the rest of the sale's price counts for nothing, even to `--sell best`.
+- What should be done when bare wood buries the first scene's picked leaf? Rule 18 measures only black leaves, as the ticket does. The leaf also turns away from wood, but in a thicket no way is clear. Wood still covered over half of it with 12 of 124,000 random rules, and covers all of it with `1 --rule 'LFL[[[[F[F+F]F]F[FF-F]FFF]+[][[]]FF][-[][F[[F-F[]]F]F]]][]'`. Showing it would take another picking order, thinner wood, or wash over the ink, which rule 8 forbids. For now it stays hidden.
 
 ## Rules that must always hold
 1. In every scene, the black and the pale together are exactly the tree that would have grown unpicked.
@@ -21,6 +22,7 @@
 15. A deposit only lowers the debt. It's never counted or painted among the season's cocoons.
 16. The ending says that too many were sold only if selling fewer would have kept the coats.
 17. If any sale, or selling nothing, would keep the coats, `--sell best` keeps them with the same deposit.
+18. With any rule that has a leaf standing on its wood, a picking in the first scene can be seen: at least one picked leaf has half its blade or more clear of black leaves.
 
 ## Other rules that a user would notice
 - The scroll reads from the left.
@@ -28,6 +30,7 @@
 - The first scene's sapling has had the rule applied twice, or four times if the rule has only one or two leaves.
 - A leaf is a side bud: the shoot that replaces an `L` doesn't move the rest of its parent. Spaces in a rule are ignored.
 - Leaves on one tip are fanned out a turn apart, or evenly around it if there are more than 15. Their shoots still set out as the rule says. Neighboring leaves may overlap.
+- In the first scene, the leaf that would be picked first turns clear of the wood, and the leaves around it lean away, even with no eggs. Their shoots set out as if they hadn't.
 - A scene shows the tree after that stage's picking, so the leaves just picked are already pale. They have a reddish outline, and those that never grew are plain gray.
 - The family picks first the leaves that are highest and farthest to the side, until the last stage, when it goes the other way. Chance shuffles leaves that are about as far out. A weeping tree is picked from the top too.
 - Whole leaves are picked, and what's left of one isn't kept. If leaves run short, as many worms as possible are fed in full, and the rest starve.

@@ -87,6 +87,7 @@ These hold for every rule that's accepted, any number of eggs, any deposit up to
 - **The captions and all the painting.** The proofs stop at the lists of black and pale marks, and at the choice of ending and of that one verse. Tests read the SVG back, and check that:
   - each mark is painted in its place and its ink, and black and pale are stroke for stroke the tree of a scroll with no eggs
   - leaves that share a tip point different ways, so none lies exactly under another there
+  - if a leaf stands on the rule's wood, a leaf picked in the first scene has at least half its blade clear of black leaves, though a thicket of bare wood can still hide it
   - the wash is behind the ink and far paler, but still darkens the silk
   - the scenes stand side by side inside the brocade, each with its own words
   - the leaves just picked are outlined in pale red, and those that never grew aren't

@@ -91,3 +91,8 @@ pub fn ranks(leaves: [Leaf], scene: Scene) -> List<Int> {
     rank.to_int() else panic("a tree is only a few shoots high")
   })
 }
+
+// The leaf that any picking of these begins with.
+pub fn first_to_go(leaves: [Leaf], scene: Scene) -> Int {
+  ranks(leaves, scene).find_min_by(rank => rank) else panic("a crown has leaves")
+}

@@ -23,3 +23,10 @@ test "a leaf far out on either side counts as outermost too" {
   [inner, outer] = ranks(leaves, scene) else panic("there are two leaves")
   expect (outer < inner) == (scene < 4)
 }
+
+test "a picking of one leaf takes the one that's first to go" (heights: List<u8>, scene: Scene) {
+  leaves = ([0] + heights).map(height => Leaf { at: vec2(0.0, F64(height)), heading: 0.0 })
+  var fates = List.filled(leaves.size, Fate.hanging)
+  pick(edit fates, ranks(leaves, scene), 1)
+  expect fates[first_to_go(leaves, scene)] is :picked
+}

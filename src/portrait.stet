@@ -10,6 +10,7 @@ import ./tree { Crown, Leaf, Limb, Mark, Point, Scene, Tree, scene_count }
 const max_height = 585.0
 const max_width = 860.0
 const turns_in_a_circle = 15
+const trunk_bow = 0.09
 
 // The old wood lengthens too, so the whole tree is drawn larger in each scene.
 const stature: [F64; scene_count] = [0.62, 0.7, 0.78, 0.88, 1.0]
@@ -44,7 +45,7 @@ pub fn View.of(mulberry: Tree, scene: Scene) -> View {
   crown = mulberry.crowns[scene]
   (leftmost, rightmost) = bounds(crown)
   leaf_size = min(30.0, 34.0 / F64(crown.leaves.size).pow(0.09))
-  View {
+  var view = View {
     trunk_girth: trunk_girths[scene],
     twig_girth: twig_girths[scene],
     scale,
@@ -55,6 +56,12 @@ pub fn View.of(mulberry: Tree, scene: Scene) -> View {
     left: leaf_size - leftmost.x * scale,
     right: leaf_size + rightmost.x * scale,
   }
+
+  if scene == 0 {
+    view.uncover(picking.first_to_go(crown.leaves, scene), crown)
+  }
+
+  view
 }
 
 // The corners of a box around the wood. Every leaf stands on wood.
@@ -104,12 +111,76 @@ fn fan(headings: [F64]) -> List<F64> {
   fanned
 }
 
+// The sapling's picking may be a single leaf, and the wash is behind the ink. So the leaf that goes
+// first turns clear of the wood, and then the others lean away from it. They do so whether or not
+// it's picked, since the eggs mustn't change the tree.
+fn View.uncover(edit self, first: Int, crown: Crown) {
+  bole = Limb {
+    from: vec2(0.0, -@trunk),
+    to: tree.trunk_top,
+    from_level: 0.0,
+    to_level: 0.0,
+    bow: trunk_bow,
+  }
+
+  @turn_away(first, crown.leaves, ([bole] + limbs_in(crown.wood)).flat_map(limb => @dabs(limb)))
+
+  blade = @blade(crown.leaves[first].at, @leaf_headings[first])
+  for index in 0..crown.leaves.size {
+    if index != first { @turn_away(index, crown.leaves, [blade]) }
+  }
+}
+
+// Moves a leaf to the free place on its tip where it overlaps these least, by as few turns as it
+// can.
+fn View.turn_away(edit self, index: Int, leaves: [Leaf], avoided: [Disc]) {
+  (at, own) = (leaves[index].at, @leaf_headings[index])
+  var taken = List<F64>()
+  for other, leaf in leaves {
+    if leaf.at == at { taken.push(@leaf_headings[other]) }
+  }
+
+  spacing = tau / F64(turns_in_a_circle)
+  var places: List<F64> = [own]
+  for turns in 1..=turns_in_a_circle / 2 {
+    for heading in [own + spacing * F64(turns), own - spacing * F64(turns)] {
+      // Places are a whole turn apart, so a leaf that's much nearer than that has this one.
+      if taken.all(other => (other - heading).cos() < (0.6 * spacing).cos()) {
+        places.push(heading)
+      }
+    }
+  }
+
+  @leaf_headings[index] = places.min_by(heading => {
+    blade = @blade(at, heading)
+    avoided.sum(disc => blade.overlap(disc))
+  }) else panic("a leaf can stay where it is")
+}
+
+// A round patch of the silk.
+data Disc { center: Point, radius: F64 }
+
+// How much of the line through their centers is in both.
+fn Disc.overlap(self, other: Disc) -> F64 {
+  depth = @radius + other.radius - (@center - other.center).length()
+  depth.clamp(0.0, 2.0 * min(@radius, other.radius))
+}
+
+// A disc on the silk that holds all of a leaf but its stalk and its point.
+fn View.blade(self, at: Point, heading: F64) -> Disc {
+  (angle, size) = @fluttered(Leaf { at, heading })
+  Disc {
+    center: @on_silk(at) + vec2(angle.sin(), -angle.cos()) * (0.65 * size),
+    radius: 0.33 * size,
+  }
+}
+
 pub fn View.on_silk(self, point: Point) -> Point { vec2(point.x, -(point.y + @trunk)) * @scale }
 
 // A place to sit on the highest bough among these marks: the highest joint that's stout enough,
 // between its top and the trunk.
 pub fn View.seat(self, marks: [Mark]) -> Point {
-  limbs = marks.filter_map(mark => if mark.shape is :limb(limb) { limb } else { none })
+  limbs = limbs_in(marks)
   var joint = tree.trunk_top
   for limb in limbs {
     if limb.to.y > joint.y { joint = limb.to }
@@ -124,6 +195,10 @@ pub fn View.seat(self, marks: [Mark]) -> Point {
   }
 
   @on_silk(seat)
+}
+
+fn limbs_in(marks: [Mark]) -> List<Limb> {
+  marks.filter_map(mark => if mark.shape is :limb(limb) { limb } else { none })
 }
 
 // The thickness of wood at a level. It falls by the same ratio with each shoot, from the trunk's to
@@ -158,9 +233,7 @@ fn is_just_picked(mark: Mark, fates: [Fate]) -> Bool {
   mark.shape is :leaf(_) and mark.source is some(leaf) and fates[leaf.index] is :picked
 }
 
-fn View.wood(self, marks: [Mark]) -> List<Html> {
-  marks.filter_map(mark => if mark.shape is :limb(limb) { @limb(limb) } else { none })
-}
+fn View.wood(self, marks: [Mark]) -> List<Html> { limbs_in(marks).map(limb => @limb(limb)) }
 
 fn View.foliage(self, marks: [Mark]) -> List<Html> {
   marks.filter_map(mark => {
@@ -172,8 +245,19 @@ fn View.foliage(self, marks: [Mark]) -> List<Html> {
 
 fn View.limb(self, limb: Limb) -> Html {
   (from, to) = (@on_silk(limb.from), @on_silk(limb.to))
-  gnarled(from, to, limb.bow, along => {
-    @girth(limb.from_level + (limb.to_level - limb.from_level) * along)
+  gnarled(from, to, limb.bow, along => @girth_along(limb, along))
+}
+
+fn View.girth_along(self, limb: Limb, along: F64) -> F64 {
+  @girth(limb.from_level + (limb.to_level - limb.from_level) * along)
+}
+
+// Where the brush touches the silk as it paints a limb, from the base to the end.
+fn View.dabs(self, limb: Limb) -> List<Disc> {
+  spine = bowed(@on_silk(limb.from), @on_silk(limb.to), limb.bow)
+  List.filled_by(spine.size, step => {
+    along = F64(step) / F64(spine.size - 1)
+    Disc { center: spine[step], radius: @girth_along(limb, along) * swell(along, limb.bow) / 2.0 }
   })
 }
 
@@ -182,7 +266,7 @@ fn View.bole(self) -> List<Html> {
   girth = @trunk_girth
   foot = vec2(-0.6 * girth, -0.7 * girth)
   var parts: List<Html> = [
-    gnarled(foot, @on_silk(vec2(0.0, 0.0)), 0.09, along => girth * (1.25 - 0.25 * along)),
+    gnarled(foot, @on_silk(vec2(0.0, 0.0)), trunk_bow, along => girth * (1.25 - 0.25 * along)),
   ]
   for (x, y, bow) in [(-1.9, 0.9, -0.18), (-0.4, 1.1, -0.1), (1.7, 0.9, 0.2)] {
     parts.push(
@@ -200,25 +284,33 @@ fn View.bole(self) -> List<Html> {
 
 // A stroke that bows to one side, and swells at the joints, where the brush pauses.
 fn gnarled(from: Point, to: Point, bow: F64, girth_at: fn(F64) -> F64) -> Html {
+  brush.stroke(bowed(from, to, bow), along => girth_at(along) * swell(along, bow))
+}
+
+fn bowed(from: Point, to: Point, bow: F64) -> List<Point> {
   span = to - from
   steps = (span.length() / 5.0).to_int_clamped(2, 12)
-  spine = List.filled_by(steps + 1, step => {
+  List.filled_by(steps + 1, step => {
     along = F64(step) / F64(steps)
     bend = bow * ((pi * along).sin() + 0.35 * (2.0 * pi * along).sin())
     from + span * along + span.perpendicular() * bend
   })
+}
 
-  brush.stroke(spine, along => {
-    girth_at(along) * (1.0 - 0.2 * (pi * along).sin() + 0.05 * (23.0 * along + 90.0 * bow).sin())
-  })
+fn swell(along: F64, bow: F64) -> F64 {
+  1.0 - 0.2 * (pi * along).sin() + 0.05 * (23.0 * along + 90.0 * bow).sin()
 }
 
 // Leaves flutter, so each is turned and sized a little differently, by where it hangs. Two on one
-// tip turn together, so that neither hides the other.
+// tip turn together, so that neither hides the other. This gives the angle and the size.
+fn View.fluttered(self, leaf: Leaf) -> (F64, F64) {
+  flutter = (97.0 * leaf.at.x + 61.0 * leaf.at.y).sin()
+  size = @leaf_size * (1.0 + 0.22 * (7.0 * flutter + 2.5 * leaf.heading).sin())
+  (leaf.heading + 0.6 * flutter, size)
+}
+
 fn View.leaf(self, leaf: Leaf) -> Html {
   at = @on_silk(leaf.at)
-  flutter = (97.0 * leaf.at.x + 61.0 * leaf.at.y).sin()
-  angle = (leaf.heading + 0.6 * flutter).to_degrees()
-  size = @leaf_size * (1.0 + 0.22 * (7.0 * flutter + 2.5 * leaf.heading).sin())
-  "<use href='#leaf' transform='translate({number(at.x)} {number(at.y)}) rotate({number(angle)}) scale({number(size)})'/>"
+  (angle, size) = @fluttered(leaf)
+  "<use href='#leaf' transform='translate({number(at.x)} {number(at.y)}) rotate({number(angle.to_degrees())}) scale({number(size)})'/>"
 }

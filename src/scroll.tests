@@ -23,7 +23,7 @@ fn brushwork(scene: Str, class: Str) -> List<Text> {
 }
 
 test "in the SVG, black and pale are stroke for stroke the tree of a scroll with no eggs" {
-  text = each(rule.standard, "FLF[+F[-L]F]")
+  text = each(rule.standard, "FLF[+F[-L]F]", "FF[+L][-L]L")
   (picked, unpicked) = (svg(each(1, 600, 5000), text), svg(0, text))
   expect picked.count("<g class='scene'>") == 5
   for at, scene in scenes(picked) {
@@ -409,7 +409,7 @@ test "whatever the rule, no leaf hides another on its tip" (
 test "nor where leaves come full circle, meet from different shoots, or all share one tip" {
   set_time_limit(120s)
   expect_no_leaf_to_hide_another(
-    each(rule.standard, "FL{"+".repeat(15)}L", "[+L]F[+L][-L]", "LLLLF")
+    each(rule.standard, "FL{"+".repeat(15)}L", "[+L]F[+L][-L]", "LLLLF", "LLL+++++++FL")
   )
 }
 
@@ -429,6 +429,18 @@ fn expect_picking_to_show(eggs: Eggs, text: Str) {
 
 test "black leaves don't hide the first scene's picking" {
   expect_picking_to_show(300, each(rule.standard, "FF[+L][-L]L", "F[+L][-L]L"))
+}
+
+test "nor where leaves crowd one tip, or all stand within a leaf's length of one another" {
+  crowd = each("FLLLL", "LLLFL", "LLL+++++++FL", "L+F+L+FL+F+L")
+  expect_picking_to_show(1, "{crowd}[{"F".repeat(each(0, 8, 40))}]")
+}
+
+test "the picked leaf turns clear of the boughs and the trunk too" {
+  text = each("[[[F[+F-FF[F]]F]FL[LF]]]", "++++[++L]+++F++++++FL+++++++F+FF+++++++++[+]")
+  (painted, blade) = (first_scene(1, text), viewing.blade_in(portrait.leaf_shape.xml()))
+  at = painted.find_where(daub => daub.is_in("picked")) else panic("nothing was picked")
+  expect painted[at].share_clear_of(painted[at + 1..], blade) >= 0.5
 }
 
 test "whatever the rule, if a leaf stands on its wood, the first scene's picking can be seen" (
