@@ -200,6 +200,13 @@ test "that holds on an odd tree too" {
   expect_child_on_top(svg(each(0, 600, 20_000), each(odd_rules)))
 }
 
+test "the child isn't under the whole crown, where all the stout joints are low" {
+  painted = daubs(svg(300, each("F[+L]+F[+L]+F-L", "F[+L][-L]L")))
+  seat = painted.filter(daub => daub.is_in("scene 4") and daub.is_in("child"))[0].origin
+  top = extent(tree_daubs(painted, 4, "black", "path"), "black").0.y
+  expect (ground - seat.y) / (ground - top) >= 0.5
+}
+
 // A scroll with no eggs is no witness to this, since a slip in the painting would change it too.
 test "each scene paints every one of its own marks, in its place and in its ink" {
   branching = rule.parse(each(rule.standard, "FLF[+F[-L]F]L"))
