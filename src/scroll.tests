@@ -160,16 +160,47 @@ fn tree_daubs(painted: [Daub], scene: Scene, class: Str, tag: Str) -> List<Daub>
   painted.filter(daub => daub.is_in("scene {scene}") and daub.is_in(class) and daub.tag == tag)
 }
 
+// A point down the middle of a stroke, and the stroke's width there.
+data Place { at: Pixel, width: F64, is_joint: Bool }
+
 // A stroke's outline has two corners for each rounded end, and between them a pair for each point
-// of its spine. This gives the middle of its start, the middle of its end, and its width there.
-fn ends(stroke: Daub) -> (Pixel, Pixel, F64) {
+// of its spine. This gives those points, from its end back to its start.
+fn places_on(stroke: Daub) -> List<Place> {
   (corners, half) = (stroke.outline, stroke.outline.size / 2)
-  (near, far) = (corners[half - 1], corners[half + 2])
-  (corners[2].mix(corners[corners.size - 1], 0.5), near.mix(far, 0.5), (near - far).length())
+  List.filled_by(half - 2, back => {
+    (near, far) = (corners[half - 1 - back], corners[half + 2 + back])
+    Place { at: near.mix(far, 0.5), width: (near - far).length(), is_joint: back == 0 }
+  })
 }
 
-// The child sits off the ground, at the end of a stout black stroke. The top of the living tree
-// grows from there, and there's no higher seat on the way up to it.
+// The places from the end of one stroke down to the top of the trunk, which is the first stroke.
+// Each of the others comes after the one that it stands on.
+fn bough_under(wood: [List<Place>], top: Int) -> List<Place> {
+  var bough = List<Place>(), at = top
+  while at > 0 {
+    bough.extend(wood[at])
+    base = bough[bough.size - 1].at
+    at = wood[..at].find_min_by(stroke => (stroke[0].at - base).length()) else panic("no trunk")
+  }
+
+  bough + [wood[0][0]]
+}
+
+// The seat is the bough's highest stout joint, or if none is above `halfway`, its stoutest place
+// that is. The brush wavers, so a joint from 2.6 to 3 wide may count as stout or not.
+fn is_best_seat(seat: Pixel, bough: [Place], halfway: F64) -> Bool {
+  here = bough.filter(place => (place.at - seat).length() < 0.05)
+  stout = bough.filter(place => place.is_joint and place.width > 3.0)
+  high_enough = bough.filter(place => place.at.y < halfway - 1.0)
+  is_highest_stout_joint = here.any(place => place.is_joint and place.width > 2.6)
+    and stout.all(joint => joint.at.y > seat.y - 0.05)
+  is_stoutest_place = not high_enough.any(place => stout.has(place))
+    and here.any(place => high_enough.all(other => other.width < place.width + 0.05))
+
+  is_highest_stout_joint or is_stoutest_place
+}
+
+// The child sits on the bough that reaches highest, at least halfway up the living wood.
 fn expect_child_on_top(picture: Str) {
   painted = daubs(picture)
   child = painted.filter(daub => daub.is_in("scene 4") and daub.is_in("child"))
@@ -177,19 +208,15 @@ fn expect_child_on_top(picture: Str) {
   expect child.any(daub => daub.distance_to(seat) < 2.0)
     and extent(child, "child").1.y < ground - 5.0
 
-  wood = tree_daubs(painted, 4, "black", "path").map(stroke => ends(stroke))
-  expect wood.any(((_, to, width)) => (to - seat).length() < 0.05 and width > 2.6)
+  strokes = tree_daubs(painted, 4, "black", "path")
+  halfway = (ground + extent(strokes, "black").0.y) / 2.0
+  expect seat.y < halfway + 0.02
 
-  // The joints that grow from the seat, short of any higher one that's stout. A stroke comes after
-  // the one that it stands on.
-  var reached: List<Pixel> = [seat]
-  for (from, to, width) in wood {
-    if width > 3.0 and to.y < seat.y - 0.05 { continue }
-    if reached.any(joint => (joint - from).length() < 0.05) { reached.push(to) }
-  }
-
-  top = reached.min_by(joint => joint.y) else panic("the seat is there")
-  expect wood.all(((_, to, _)) => to.y > top.y - 0.05)
+  // Two boughs may reach the same height, as nearly as the SVG tells.
+  wood = strokes.map(stroke => places_on(stroke))
+  top = wood.map(stroke => stroke[0].at.y).min() else panic("there's a trunk")
+  highest = List.filled_by(wood.size, at => at).filter(at => wood[at][0].at.y < top + 0.05)
+  expect highest.any(at => is_best_seat(seat, bough_under(wood, at), halfway))
 }
 
 test "the child is on the highest living bough, and never on a lost one" {
@@ -201,10 +228,14 @@ test "that holds on an odd tree too" {
 }
 
 test "the child isn't under the whole crown, where all the stout joints are low" {
-  painted = daubs(svg(300, each("F[+L]+F[+L]+F-L", "F[+L][-L]L")))
-  seat = painted.filter(daub => daub.is_in("scene 4") and daub.is_in("child"))[0].origin
-  top = extent(tree_daubs(painted, 4, "black", "path"), "black").0.y
-  expect (ground - seat.y) / (ground - top) >= 0.5
+  expect_child_on_top(svg(300, each("F[+L]+F[+L]+F-L", "F[+L][-L]L")))
+}
+
+test "whatever the rule and the eggs, the child is high on the highest bough" (seed: u32) {
+  set_time_limit(120s)
+  var rng = random.new(seed)
+  text = drawn_rule(edit rng)
+  expect_child_on_top(svg(rng.below(1500), text))
 }
 
 // A scroll with no eggs is no witness to this, since a slip in the painting would change it too.
