@@ -44,7 +44,7 @@
 - If a sale ends in pawned coats with no worm starved, the verse is "Not one went hungry, but too many were sold." just if fewer at that same stage, or none, would have kept the coats with the same deposit. Otherwise it's "Not one went hungry, and still it was not enough."
 - A deposit above 0 is the last line of the ending's caption, and the seal is stamped a line lower to make room.
 - The trays follow the number of eggs. The share of them that's empty is the share of worms that have starved or been sold, rounded down to whole trays, so some can go with no tray empty.
-- In the last scene the child sits on the highest stout joint between the trunk and the highest living twig, and holds the last leaf only if the tree was stripped in that scene.
+- In the last scene the child sits between the trunk and the highest living twig, at least halfway from the ground to the top of the living wood. The seat is the highest stout joint, or if that's too low, the stoutest place that's high enough, which may be between joints. The child holds the last leaf only if the tree was stripped in that scene.
 - The parents stand idle in the last scene if it has no worms to feed, whether they starved, were sold or never hatched. If there are worms but no leaves, they still search the tree.
 - The cocoons fill at most six frames. For a larger harvest the frames are built taller, most of all in the middle.
 - If the coats are pawned, any cocoons are counted in the caption but not painted.

@@ -91,7 +91,8 @@ These hold for every rule that's accepted, any number of eggs, any deposit up to
   - the wash is behind the ink and far paler, but still darkens the silk
   - the scenes stand side by side inside the brocade, each with its own words
   - the leaves just picked are outlined in pale red, and those that never grew aren't
-  - the child sits on stout black wood on the highest living bough, and the parents stand idle just if the last scene has no worms to feed
+  - the child sits on the highest living bough, at least halfway up the living wood, on a stout joint if one is that high and otherwise at the stoutest place that is
+  - the parents stand idle just if the last scene has no worms to feed
   - the neighbor is in just the scene of the sale, and trays empty for sold worms and starved ones
   - the trays reach the rafters if there are over 90 eggs
   - the deposit's line is clear of the seal and the picture, and no cocoon is painted for it
@@ -100,4 +101,4 @@ These hold for every rule that's accepted, any number of eggs, any deposit up to
 
 The tests work out positions and opacities from the SVG's text, and don't render it. So nothing checks how wide a caption runs in a viewer's font, or whether the figures and the landscape look right.
 
-Indexes and sums that aren't proved safe are checked at run time. So is that every number in the SVG is finite, that each leaf's rank fits an integer, and that the child has a limb to climb.
+Indexes and sums that aren't proved safe are checked at run time. So is that every number in the SVG is finite, that each leaf's rank fits an integer, and that the child's bough has a place that's high enough.

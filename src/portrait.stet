@@ -19,7 +19,7 @@ const trunk_girths: [F64; scene_count] = [6.5, 8.5, 11.0, 13.5, 17.0]
 // The twigs get finer as they multiply, so that the few old boughs stand out at the end.
 const twig_girths: [F64; scene_count] = [1.0, 0.8, 0.55, 0.4, 0.27]
 
-// On thinner wood than this, the child seems to float.
+// On thinner wood than this, the child seems to float, so it sits there only to be high enough.
 const min_seat_girth = 2.8
 
 // Where the tree falls on the silk. It depends only on the unpicked tree. `left` and `right` are
@@ -177,24 +177,46 @@ fn View.blade(self, at: Point, heading: F64) -> Disc {
 
 pub fn View.on_silk(self, point: Point) -> Point { vec2(point.x, -(point.y + @trunk)) * @scale }
 
-// A place to sit on the highest bough among these marks: the highest joint that's stout enough,
-// between its top and the trunk.
+// A place to sit on the highest bough among these marks, at least halfway from the ground to the
+// top of their wood. It's the highest stout joint, or if that's too low, the stoutest place that
+// isn't.
 pub fn View.seat(self, marks: [Mark]) -> Point {
   limbs = limbs_in(marks)
+  bough = highest_bough(limbs)
+  var joint = tree.trunk_top
+  for limb in bough {
+    if limb.to.y > joint.y and @girth(limb.to_level) >= min_seat_girth { joint = limb.to }
+  }
+
+  // On the silk, higher is less.
+  var top = @on_silk(tree.trunk_top).y
+  for limb in limbs {
+    for dab in @dabs(limb) { top = min(top, dab.center.y - dab.radius) }
+  }
+
+  if @on_silk(joint).y <= top / 2.0 { return @on_silk(joint) }
+
+  high_enough = bough.flat_map(limb => @dabs(limb)).filter(dab => dab.center.y <= top / 2.0)
+  stoutest = high_enough.max_by(dab => dab.radius) else panic("the highest bough reaches halfway")
+  stoutest.center
+}
+
+// The limbs from the highest joint down to the trunk. Each of `limbs` comes after the one that it
+// stands on.
+fn highest_bough(limbs: [Limb]) -> List<Limb> {
   var joint = tree.trunk_top
   for limb in limbs {
     if limb.to.y > joint.y { joint = limb.to }
   }
 
-  // Each limb comes after the one that it stands on.
-  var seat = tree.trunk_top
+  var bough = List<Limb>()
   for limb in reverse limbs {
     if limb.to != joint { continue }
-    if joint.y > seat.y and @girth(limb.to_level) >= min_seat_girth { seat = joint }
+    bough.push(limb)
     joint = limb.from
   }
 
-  @on_silk(seat)
+  bough
 }
 
 fn limbs_in(marks: [Mark]) -> List<Limb> {

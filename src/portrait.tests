@@ -38,12 +38,23 @@ test "under twigs the seat is lower on the same bough, and not on another" {
   view = View.of(tree.grow(rule.parse(rule.standard)), 4)
   wood = [
     limb_mark(tree.trunk_top, vec2(0.0, 1.0), 1.0),
-    limb_mark(vec2(0.0, 1.0), vec2(0.0, 2.0), 2.0),
+    limb_mark(vec2(0.0, 1.0), vec2(0.0, 2.4), 2.0),
     limb_mark(vec2(0.0, 1.0), vec2(1.0, 3.0), 2.0),
-    limb_mark(vec2(0.0, 2.0), vec2(0.0, 4.0), 4.0),
+    limb_mark(vec2(0.0, 2.4), vec2(0.0, 4.0), 4.0),
     limb_mark(vec2(0.0, 4.0), vec2(0.0, 5.0), 5.0),
   ]
-  expect view.seat(wood) == view.on_silk(vec2(0.0, 2.0))
+  expect view.seat(wood) == view.on_silk(vec2(0.0, 2.4))
+}
+
+test "if the stout joint is too low, the seat is just past halfway, where the bough is thickest" {
+  view = View.of(tree.grow(rule.parse(rule.standard)), 4)
+  wood = [
+    limb_mark(tree.trunk_top, vec2(0.0, 2.0), 2.0),
+    limb_mark(tree.trunk_top, vec2(1.0, 3.0), 2.0),
+    limb_mark(vec2(0.0, 2.0), vec2(0.0, 5.0), 5.0),
+  ]
+  (seat, top) = (view.seat(wood), view.on_silk(vec2(0.0, 5.0)))
+  expect seat.x == 0.0 and 0.5 <= seat.y / top.y < 0.55
 }
 
 test "on a limb that droops, the seat is at its base" {
