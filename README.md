@@ -26,6 +26,8 @@ The rule spells out the shoot that a leaf becomes. The standard one is `F[++L]F[
 
 A rule has at least one `F`, from one to four `L`s, and at most 60 symbols. If it starts with a minus, write it as `--rule=-FL`.
 
+If no `L` stands on an `F`, every leaf grows at the top of the trunk, and the picking barely shows. Such a rule is accepted, but its leaves make one blot and leave hardly any ghost. Put wood before a leaf: write `F[+L][-L]` or `[+FL][-FL]F` in place of `[+L][-L]F`. Wood in a fork that has already closed doesn't count, so `[F]L` should be `[FL]`.
+
 ## The worms
 A leaf is 1,000 bites. A worm needs 1 bite at its first stage, then 5, 25, 125 and 625. The eggs cost a cocoon for every two, rounded up, and are bought on credit.
 
@@ -80,7 +82,7 @@ These hold for every rule that's accepted, any number of eggs, any deposit up to
 
 ## What's only tested
 - **Which rules are refused.** The proofs would hold if a good rule were turned away.
-- **The shape of a shoot:** which way it sets out, its turns, lengths and mirroring, and which of its own limbs each part stands on. The sapling's size is only tested too.
+- **The shape of a shoot:** which way it sets out, its turns, lengths and mirroring, and which of its own limbs each part stands on. The sapling's size is only tested too, and so is that the leaves all stay at the top of the trunk just if no `L` stands on an `F`.
 - **The picking order,** which puts the highest and farthest leaves first until the last stage.
 - **The numbers** of bites in a leaf and in a meal. A plain string-rewriting model checks the counts of wood, leaves and cocoons that they lead to.
 - **The account's text,** and that its numbers are those of the scroll's captions. Both are written from one season. The costs are only proved in total, and each one is tested.

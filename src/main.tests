@@ -385,3 +385,17 @@ test "with a cocoon more, there's no tie" with scenarios {
       """,
   )
 }
+
+test "a rule with no leaf on its wood is still accepted" with scenarios {
+  expect_account(
+    "800 --rule [+L][-L]F",
+    """
+      stage 1: sold 0, fed 800, starved 0, picked 1, left 15, cost 16
+      stage 2: sold 0, fed 800, starved 0, picked 4, left 26, cost 32
+      stage 3: sold 0, fed 800, starved 0, picked 20, left 32, cost 80
+      stage 4: sold 0, fed 512, starved 288, picked 64, left 0, cost 128
+      stage 5: sold 0, fed 0, starved 512, picked 0, left 0, cost 0
+      cocoons 0, owed 400: coats pawned
+      """,
+  )
+}

@@ -1,3 +1,5 @@
+import ./spelling { drawn_rule, has_leaf_on_wood }
+
 fn leaf_counts(text: Str) -> List<Int> {
   grow(rule.parse(text)).crowns.map(crown => crown.leaves.size)
 }
@@ -60,4 +62,12 @@ test "a turn is about 24 degrees, and about half of the shoots are mirrored" {
   turns = leaves.chunks(3).map(shoot => (shoot[0].heading - shoot[2].heading).to_degrees())
   expect turns.all(degrees => degrees.abs().is_near(24.0, 0.5))
   expect (F64(turns.count(degrees => degrees > 0.0)) / F64(turns.size)).is_near(0.5, 0.1)
+}
+
+test "every leaf grows at the top of the trunk just if no L stands on an F" (seed: u32) {
+  var rng = random.new(seed)
+  branching = rule.parse(each("[+L][-L]F", "[F]L", "F[+L][-L]", "[FL]", drawn_rule(edit rng)))
+  for crown in grow(branching).crowns {
+    expect crown.leaves.all(leaf => leaf.at == trunk_top) != has_leaf_on_wood(branching.steps)
+  }
 }
