@@ -1,7 +1,6 @@
 # Notes
 
 ## Open questions
-- Should the household get anything back when a deposit and a sale come to more than the eggs' price? For now it doesn't. Rule 10 says that what's owed is never negative, so the debt stops at 0, and the rest of the sale's price counts for nothing, even to `--sell best`.
 - What should be done when bare wood buries the first scene's picked leaf? Rule 18 measures only black leaves, as the ticket does. The leaf also turns away from wood, but in a thicket no way is clear. Wood still covered over half of it with 12 of 124,000 random rules, and covers all of it with `1 --rule 'LFL[[[[F[F+F]F]F[FF-F]FFF]+[][[]]FF][-[][F[[F-F[]]F]F]]][]'`. Showing it would take another picking order, thinner wood, or wash over the ink, which rule 8 forbids. For now it stays hidden.
 
 ## Rules that must always hold

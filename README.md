@@ -35,7 +35,7 @@ A leaf is 1,000 bites. A worm needs 1 bite at its first stage, then 5, 25, 125 a
 `--deposit N` pays N cocoons on the day that the eggs are bought, and the debt starts at their price less N. N is plain digits, from 0 up to that price. It's last year's silk, so it isn't counted or painted among this season's cocoons, and a household that spins none still loses its coats. The ending's caption gives it a line.
 
 ## The sale
-`--sell STAGE:COUNT` sells worms once, just before the picking at a stage from 2 to 5. If fewer than COUNT are alive, all are sold. The debt falls by a cocoon for every 5 worms sold at stage 2, 4 at stage 3, 3 at stage 4 or 2 at stage 5, rounded down, but never below 0. The coats are kept just if there's at least one cocoon and the cocoons cover what's still owed, so selling too many can cost them.
+`--sell STAGE:COUNT` sells worms once, just before the picking at a stage from 2 to 5. If fewer than COUNT are alive, all are sold. The debt falls by a cocoon for every 5 worms sold at stage 2, 4 at stage 3, 3 at stage 4 or 2 at stage 5, rounded down, but never below 0. If a sale earns more than is owed, nothing is paid back. The coats are kept just if there's at least one cocoon and the cocoons cover what's still owed, so selling too many can cost them.
 
 `--sell best` chooses the sale, or none, that makes cocoons minus what's owed greatest. Ties go to keeping the coats, then the fewest worms, then the earliest stage. A deposit can change its choice, since a sale is worth no more than is left owing.
 

@@ -399,3 +399,17 @@ test "a rule with no leaf on its wood is still accepted" with scenarios {
       """,
   )
 }
+
+test "nothing is paid back for a sale that earns more than is owed" with scenarios {
+  expect_account(
+    "400 --deposit 200 --sell 5:300",
+    """
+      stage 1: sold 0, fed 400, starved 0, picked 1, left 8, cost 81
+      stage 2: sold 0, fed 400, starved 0, picked 2, left 22, cost 54
+      stage 3: sold 0, fed 400, starved 0, picked 10, left 56, cost 90
+      stage 4: sold 0, fed 400, starved 0, picked 50, left 118, cost 150
+      stage 5: sold 300, fed 100, starved 0, picked 63, left 291, cost 63
+      cocoons 100, owed 0: coats kept
+      """,
+  )
+}
