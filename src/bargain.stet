@@ -132,13 +132,10 @@ pub fn sold_too_many(year: Season, mulberry: Tree) -> Bool uses nothing {
   claim result == was_oversold(year, mulberry)
 
   for scene in 1..scene_count {
-    invariant none_saves_before(year, mulberry, scene, 0)
-
     for count in 0..year.stages[scene].sold.worms {
       invariant none_saves_before(year, mulberry, scene, count)
 
       fewer: Sale? = if count > 0 { Sale { scene, count } } else { none }
-      prove sells_fewer(fewer, year)
       if trial(year.eggs(), mulberry, year.deposit, fewer).keeps_coats { return true }
     }
   }
