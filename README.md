@@ -86,7 +86,7 @@ These hold for every rule that's accepted, any number of eggs, any deposit up to
 - **The picking order,** which puts the highest and farthest leaves first until the last stage.
 - **The numbers** of bites in a leaf and in a meal. A plain string-rewriting model checks the counts of wood, leaves and cocoons that they lead to.
 - **The account's text,** and that its numbers are those of the scroll's captions. Both are written from one season. The costs are only proved in total, and each one is tested.
-- **The captions and all the painting.** The proofs stop at the lists of black and pale marks, and at the choice of ending and of that one verse. Tests read the SVG back, and check that:
+- **The captions and all the painting.** The proofs stop at the lists of black and pale marks, the choice of ending, and whether its verse blames the sale. Tests read the SVG back, and check that:
   - each mark is painted in its place and its ink, and black and pale are stroke for stroke the tree of a scroll with no eggs
   - leaves that share a tip point different ways, so none lies exactly under another there
   - if a leaf stands on the rule's wood, a leaf picked in the first scene has at least half its blade clear of black leaves, though a thicket of bare wood can still hide it
