@@ -24,15 +24,17 @@ The rule spells out the shoot that a leaf becomes. The standard one is `F[++L]F[
 | `+` `-` | a turn of about 24 degrees, one way or the other |
 | `[` `]` | a fork, after which the shoot goes on from where it was |
 
-A rule has at least one `F`, from one to four `L`s, and at most 60 symbols. If it starts with a minus, write it as `--rule=-FL`.
+A rule has at least one `F`, from one to four `L`s, and at most 60 symbols. Spaces are ignored. If it starts with a minus, write it as `--rule=-FL`.
 
 If no `L` stands on an `F`, every leaf grows at the top of the trunk, and the picking barely shows. Such a rule is accepted, but its leaves make one blot and leave hardly any ghost. Put wood before a leaf: write `F[+L][-L]` or `[+FL][-FL]F` in place of `[+L][-L]F`. Wood in a fork that has already closed doesn't count, so `[F]L` should be `[FL]`.
+
+A thicket of bare wood may hide the leaf that's picked in the first scene, since the wash is behind the ink. That's rare, and takes many `F`s crowded around the leaf. If you can't find the leaf, take out some of the forks that have no `L`.
 
 ## The worms
 A leaf is 1,000 bites. A worm needs 1 bite at its first stage, then 5, 25, 125 and 625. The eggs cost a cocoon for every two, rounded up, and are bought on credit.
 
 ## The deposit
-`--deposit N` pays N cocoons on the day that the eggs are bought, and the debt starts at their price less N. N is plain digits, from 0 up to that price. It's last year's silk, so it isn't counted or painted among this season's cocoons, and a household that spins none still loses its coats. The ending's caption gives it a line.
+`--deposit N` pays N cocoons on the day that the eggs are bought, and the debt starts at their price less N. N is plain digits, from 0 up to that price, and 0 is the same as no deposit. It's last year's silk, so it isn't counted or painted among this season's cocoons, and a household that spins none still loses its coats.
 
 ## The sale
 `--sell STAGE:COUNT` sells worms once, just before the picking at a stage from 2 to 5. If fewer than COUNT are alive, all are sold. The debt falls by a cocoon for every 5 worms sold at stage 2, 4 at stage 3, 3 at stage 4 or 2 at stage 5, rounded down, but never below 0. If a sale earns more than is owed, nothing is paid back. The coats are kept just if there's at least one cocoon and the cocoons cover what's still owed, so selling too many can cost them.
@@ -88,17 +90,7 @@ These hold for every rule that's accepted, any number of eggs, any deposit up to
 - **The account's text,** and that its numbers are those of the scroll's captions. Both are written from one season. The costs are only proved in total, and each one is tested.
 - **The captions and all the painting.** The proofs stop at the lists of black and pale marks, the choice of ending, and whether its verse blames the sale. Tests read the SVG back, and check that:
   - each mark is painted in its place and its ink, and black and pale are stroke for stroke the tree of a scroll with no eggs
-  - leaves that share a tip point different ways, so none lies exactly under another there
-  - if a leaf stands on the rule's wood, a leaf picked in the first scene has at least half its blade clear of black leaves, though a thicket of bare wood can still hide it
-  - the wash is behind the ink and far paler, but still darkens the silk
-  - the scenes stand side by side inside the brocade, each with its own words
-  - the leaves just picked are outlined in pale red, and those that never grew aren't
-  - the child sits on the highest living bough, at least halfway up the living wood, on a stout joint if one is that high and otherwise at the stoutest place that is
-  - the parents stand idle just if the last scene has no worms to feed
-  - the neighbor is in just the scene of the sale, and trays empty for sold worms and starved ones
-  - the trays reach the rafters if there are over 90 eggs
-  - the deposit's line is clear of the seal and the picture, and no cocoon is painted for it
-  - every cocoon has its own place, and the ending is at most twice as wide as the first scene
+  - the wash, the layout, the leaves, the family, the trays, the cocoons and the captions are as NOTES.md says
 - **The command:** that its options reach the proved code as given, the reading of `--sell`, exit codes and saving, that `--deposit 0` changes nothing, and that the longest search for the best sale takes under a second.
 
 The tests work out positions and opacities from the SVG's text, and don't render it. So nothing checks how wide a caption runs in a viewer's font, or whether the figures and the landscape look right.
