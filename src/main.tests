@@ -1,7 +1,18 @@
-// These tests run the real main on a simulated machine.
+// These tests run the real main on a simulated machine. worked_seasons.tests has whole accounts.
 import server/scenarios { CommandResult, read_file, run_command }
 
 fn with_tool(scene: fn()) { scenarios.run(main, autostart: false, scene) }
+
+// The account is these lines, whether it's printed or saved.
+pub fn expect_account(arguments: Str, lines: Str) {
+  with_tool(() => {
+    expect run_command("{arguments} --account") == CommandResult { stdout: "{lines}\n" }
+    expect run_command("{arguments} --account -o season.txt") == CommandResult {}
+    expect read_file("season.txt") == "{lines}\n"
+  })
+}
+
+// ## Printing and saving
 
 test "a saved scroll is the same as a printed one" with scenarios {
   with_tool(() => {
@@ -12,6 +23,15 @@ test "a saved scroll is the same as a printed one" with scenarios {
     expect read_file("scroll.svg") == printed.stdout
   })
 }
+
+test "a scroll that can't be saved is reported" with scenarios {
+  with_tool(() => {
+    result = run_command("600 -o missing/scroll.svg")
+    expect result.exit_code == 1 and result.stderr.contains("no such file or folder")
+  })
+}
+
+// ## The eggs and the rule
 
 test "bad eggs and bad rules are refused, with the reason" with scenarios {
   (arguments, reason) = each(
@@ -39,141 +59,7 @@ test "a rule may begin with a turn" with scenarios {
   })
 }
 
-test "a scroll that can't be saved is reported" with scenarios {
-  with_tool(() => {
-    result = run_command("600 -o missing/scroll.svg")
-    expect result.exit_code == 1 and result.stderr.contains("no such file or folder")
-  })
-}
-
-test "the sale that's given is the one that's painted" with scenarios {
-  with_tool(() => {
-    expect run_command("800 --sell 4:401").stdout.contains("401 worms sold for 133 cocoons")
-  })
-}
-
-test "there's one sale a season, so a second --sell replaces the first" with scenarios {
-  with_tool(() => {
-    expect run_command("800 --sell 2:5 --sell 3:5 --account")
-      == run_command("800 --sell 3:5 --account")
-  })
-}
-
-test "a bad sale is refused by name, and nothing is written" with scenarios {
-  value = each("1:100", "6:1", "3:0", "-3:1", "3", "Best", "")
-  with_tool(() => {
-    refused = run_command("800 -o scroll.svg --sell {value}")
-    expect refused.exit_code == 2 and refused.stdout == "" and refused.stderr.contains("--sell")
-    expect read_file("scroll.svg") is none
-  })
-}
-
-// The account is these lines, whether it's printed or saved.
-fn expect_account(arguments: Str, lines: Str) {
-  with_tool(() => {
-    expect run_command("{arguments} --account") == CommandResult { stdout: "{lines}\n" }
-    expect run_command("{arguments} --account -o season.txt") == CommandResult {}
-    expect read_file("season.txt") == "{lines}\n"
-  })
-}
-
-test "the account of a season with no sale" with scenarios {
-  expect_account(
-    "800",
-    """
-      stage 1: sold 0, fed 800, starved 0, picked 1, left 8, cost 81
-      stage 2: sold 0, fed 800, starved 0, picked 4, left 20, cost 108
-      stage 3: sold 0, fed 800, starved 0, picked 20, left 40, cost 180
-      stage 4: sold 0, fed 800, starved 0, picked 100, left 20, cost 300
-      stage 5: sold 0, fed 96, starved 704, picked 60, left 0, cost 60
-      cocoons 96, owed 400: coats pawned
-      """,
-  )
-}
-
-test "the account of a sale that saves the coats" with scenarios {
-  expect_account(
-    "800 --sell 4:401",
-    """
-      stage 1: sold 0, fed 800, starved 0, picked 1, left 8, cost 81
-      stage 2: sold 0, fed 800, starved 0, picked 4, left 20, cost 108
-      stage 3: sold 0, fed 800, starved 0, picked 20, left 40, cost 180
-      stage 4: sold 401, fed 399, starved 0, picked 50, left 70, cost 150
-      stage 5: sold 0, fed 336, starved 63, picked 210, left 0, cost 210
-      cocoons 336, owed 267: coats kept
-      """,
-  )
-}
-
-test "the account of a sale of too many" with scenarios {
-  expect_account(
-    "800 --sell 2:700",
-    """
-      stage 1: sold 0, fed 800, starved 0, picked 1, left 8, cost 81
-      stage 2: sold 700, fed 100, starved 0, picked 1, left 23, cost 27
-      stage 3: sold 0, fed 100, starved 0, picked 3, left 66, cost 27
-      stage 4: sold 0, fed 100, starved 0, picked 13, left 185, cost 39
-      stage 5: sold 0, fed 100, starved 0, picked 63, left 492, cost 63
-      cocoons 100, owed 260: coats pawned
-      """,
-  )
-}
-
-test "the account of an offer of more worms than are alive" with scenarios {
-  expect_account(
-    "5000 --sell 3:9999",
-    """
-      stage 1: sold 0, fed 5000, starved 0, picked 5, left 4, cost 405
-      stage 2: sold 0, fed 2400, starved 2600, picked 12, left 0, cost 324
-      stage 3: sold 2400, fed 0, starved 0, picked 0, left 0, cost 0
-      stage 4: sold 0, fed 0, starved 0, picked 0, left 0, cost 0
-      stage 5: sold 0, fed 0, starved 0, picked 0, left 0, cost 0
-      cocoons 0, owed 1900: coats pawned
-      """,
-  )
-}
-
-test "the best sale is none if it would gain nothing" with scenarios {
-  expect_account(
-    "457 --sell best",
-    """
-      stage 1: sold 0, fed 457, starved 0, picked 1, left 8, cost 81
-      stage 2: sold 0, fed 457, starved 0, picked 3, left 21, cost 81
-      stage 3: sold 0, fed 457, starved 0, picked 12, left 51, cost 108
-      stage 4: sold 0, fed 457, starved 0, picked 58, left 95, cost 174
-      stage 5: sold 0, fed 456, starved 1, picked 285, left 0, cost 285
-      cocoons 456, owed 229: coats kept
-      """,
-  )
-}
-
-test "the best sale may be an early one" with scenarios {
-  expect_account(
-    "2500 --rule F[++L]F[--L]F[+L]-L --sell best",
-    """
-      stage 1: sold 0, fed 2500, starved 0, picked 3, left 13, cost 768
-      stage 2: sold 700, fed 1800, starved 0, picked 9, left 43, cost 576
-      stage 3: sold 0, fed 1800, starved 0, picked 45, left 127, cost 720
-      stage 4: sold 0, fed 1800, starved 0, picked 225, left 283, cost 900
-      stage 5: sold 0, fed 1800, starved 0, picked 1125, left 7, cost 1125
-      cocoons 1800, owed 1110: coats kept
-      """,
-  )
-}
-
-test "the best sale may still lose the coats" with scenarios {
-  expect_account(
-    "700 --rule F[+L]-L --sell best",
-    """
-      stage 1: sold 0, fed 700, starved 0, picked 1, left 15, cost 16
-      stage 2: sold 0, fed 700, starved 0, picked 4, left 26, cost 32
-      stage 3: sold 0, fed 700, starved 0, picked 18, left 34, cost 72
-      stage 4: sold 546, fed 154, starved 0, picked 20, left 48, cost 40
-      stage 5: sold 0, fed 153, starved 1, picked 96, left 0, cost 96
-      cocoons 153, owed 168: coats pawned
-      """,
-  )
-}
+// ## The deposit
 
 test "a bad deposit is refused by name, and nothing is written" with scenarios {
   arguments = each(
@@ -198,89 +84,28 @@ test "a deposit of 0 is the same as none" with scenarios {
   })
 }
 
-test "a deposit that's just enough saves the coats" with scenarios {
-  expect_account(
-    "800 --deposit 304",
-    """
-      stage 1: sold 0, fed 800, starved 0, picked 1, left 8, cost 81
-      stage 2: sold 0, fed 800, starved 0, picked 4, left 20, cost 108
-      stage 3: sold 0, fed 800, starved 0, picked 20, left 40, cost 180
-      stage 4: sold 0, fed 800, starved 0, picked 100, left 20, cost 300
-      stage 5: sold 0, fed 96, starved 704, picked 60, left 0, cost 60
-      cocoons 96, owed 96: coats kept
-      """,
-  )
+// ## The sale
+
+test "the sale that's given is the one that's painted" with scenarios {
+  with_tool(() => {
+    expect run_command("800 --sell 4:401").stdout.contains("401 worms sold for 133 cocoons")
+  })
 }
 
-test "a deposit that's one short doesn't" with scenarios {
-  expect_account(
-    "800 --deposit 303",
-    """
-      stage 1: sold 0, fed 800, starved 0, picked 1, left 8, cost 81
-      stage 2: sold 0, fed 800, starved 0, picked 4, left 20, cost 108
-      stage 3: sold 0, fed 800, starved 0, picked 20, left 40, cost 180
-      stage 4: sold 0, fed 800, starved 0, picked 100, left 20, cost 300
-      stage 5: sold 0, fed 96, starved 704, picked 60, left 0, cost 60
-      cocoons 96, owed 97: coats pawned
-      """,
-  )
+test "there's one sale a season, so a second --sell replaces the first" with scenarios {
+  with_tool(() => {
+    expect run_command("800 --sell 2:5 --sell 3:5 --account")
+      == run_command("800 --sell 3:5 --account")
+  })
 }
 
-test "a deposit and a sale both come off the debt" with scenarios {
-  expect_account(
-    "800 --deposit 160 --sell 2:700",
-    """
-      stage 1: sold 0, fed 800, starved 0, picked 1, left 8, cost 81
-      stage 2: sold 700, fed 100, starved 0, picked 1, left 23, cost 27
-      stage 3: sold 0, fed 100, starved 0, picked 3, left 66, cost 27
-      stage 4: sold 0, fed 100, starved 0, picked 13, left 185, cost 39
-      stage 5: sold 0, fed 100, starved 0, picked 63, left 492, cost 63
-      cocoons 100, owed 100: coats kept
-      """,
-  )
-}
-
-test "a deposit and the best sale may save the coats together" with scenarios {
-  expect_account(
-    "700 --rule F[+L]-L --deposit 15 --sell best",
-    """
-      stage 1: sold 0, fed 700, starved 0, picked 1, left 15, cost 16
-      stage 2: sold 0, fed 700, starved 0, picked 4, left 26, cost 32
-      stage 3: sold 0, fed 700, starved 0, picked 18, left 34, cost 72
-      stage 4: sold 546, fed 154, starved 0, picked 20, left 48, cost 40
-      stage 5: sold 0, fed 153, starved 1, picked 96, left 0, cost 96
-      cocoons 153, owed 153: coats kept
-      """,
-  )
-}
-
-test "with no cocoon the coats go, even if the eggs were paid for in full" with scenarios {
-  expect_account(
-    "1001 --deposit 501",
-    """
-      stage 1: sold 0, fed 1001, starved 0, picked 2, left 7, cost 162
-      stage 2: sold 0, fed 1001, starved 0, picked 6, left 15, cost 162
-      stage 3: sold 0, fed 1001, starved 0, picked 26, left 19, cost 234
-      stage 4: sold 0, fed 456, starved 545, picked 57, left 0, cost 171
-      stage 5: sold 0, fed 0, starved 456, picked 0, left 0, cost 0
-      cocoons 0, owed 0: coats pawned
-      """,
-  )
-}
-
-test "with the eggs paid for, the best sale is the one that leaves the most cocoons"
-    with scenarios {
-  expect_account(
-    "800 --deposit 400 --sell best",
-    """
-      stage 1: sold 0, fed 800, starved 0, picked 1, left 8, cost 81
-      stage 2: sold 336, fed 464, starved 0, picked 3, left 21, cost 81
-      stage 3: sold 0, fed 464, starved 0, picked 12, left 51, cost 108
-      stage 4: sold 0, fed 464, starved 0, picked 58, left 95, cost 174
-      stage 5: sold 0, fed 456, starved 8, picked 285, left 0, cost 285
-      cocoons 456, owed 0: coats kept
-      """,
-  )
+test "a bad sale is refused by name, and nothing is written" with scenarios {
+  value = each("1:100", "6:1", "3:0", "-3:1", "3", "Best", "")
+  with_tool(() => {
+    refused = run_command("800 -o scroll.svg --sell {value}")
+    expect refused.exit_code == 2 and refused.stdout == "" and refused.stderr.contains("--sell")
+    expect read_file("scroll.svg") is none
+  })
 }
 
 const too_many_sold = "Not one went hungry, but too many were sold."
@@ -300,116 +125,4 @@ test "the ending blames a sale just if a smaller one, or none, would have kept t
     ("1050 --sell 3:729", not_enough),  // 2:650 would have done, but that's another stage.
   )
   with_tool(() => { expect run_command(arguments).stdout.contains(">{verse}<") })
-}
-
-test "the best sale of 1,200 is 40 cocoons short" with scenarios {
-  expect_account(
-    "1200 --sell best",
-    """
-      stage 1: sold 0, fed 1200, starved 0, picked 2, left 7, cost 162
-      stage 2: sold 800, fed 400, starved 0, picked 2, left 19, cost 54
-      stage 3: sold 0, fed 400, starved 0, picked 10, left 47, cost 90
-      stage 4: sold 0, fed 400, starved 0, picked 50, left 91, cost 150
-      stage 5: sold 0, fed 400, starved 0, picked 250, left 23, cost 250
-      cocoons 400, owed 440: coats pawned
-      """,
-  )
-}
-
-test "a deposit of 40 makes that up" with scenarios {
-  expect_account(
-    "1200 --deposit 40 --sell best",
-    """
-      stage 1: sold 0, fed 1200, starved 0, picked 2, left 7, cost 162
-      stage 2: sold 800, fed 400, starved 0, picked 2, left 19, cost 54
-      stage 3: sold 0, fed 400, starved 0, picked 10, left 47, cost 90
-      stage 4: sold 0, fed 400, starved 0, picked 50, left 91, cost 150
-      stage 5: sold 0, fed 400, starved 0, picked 250, left 23, cost 250
-      cocoons 400, owed 400: coats kept
-      """,
-  )
-}
-
-test "one more worm sold then costs the coats" with scenarios {
-  expect_account(
-    "1200 --deposit 40 --sell 2:801",
-    """
-      stage 1: sold 0, fed 1200, starved 0, picked 2, left 7, cost 162
-      stage 2: sold 801, fed 399, starved 0, picked 2, left 19, cost 54
-      stage 3: sold 0, fed 399, starved 0, picked 10, left 47, cost 90
-      stage 4: sold 0, fed 399, starved 0, picked 50, left 91, cost 150
-      stage 5: sold 0, fed 399, starved 0, picked 250, left 23, cost 250
-      cocoons 399, owed 400: coats pawned
-      """,
-  )
-}
-
-test "of two equal sales, the best is the one that keeps the coats" with scenarios {
-  expect_account(
-    "4204 --rule F[+L]-L --deposit 1127 --sell best",
-    """
-      stage 1: sold 0, fed 4204, starved 0, picked 5, left 11, cost 80
-      stage 2: sold 4036, fed 168, starved 0, picked 1, left 21, cost 8
-      stage 3: sold 0, fed 168, starved 0, picked 5, left 37, cost 20
-      stage 4: sold 0, fed 168, starved 0, picked 21, left 53, cost 42
-      stage 5: sold 0, fed 168, starved 0, picked 105, left 1, cost 105
-      cocoons 168, owed 168: coats kept
-      """,
-  )
-}
-
-test "with a cocoon less paid down, no sale keeps them" with scenarios {
-  expect_account(
-    "4204 --rule F[+L]-L --deposit 1126 --sell best",
-    """
-      stage 1: sold 0, fed 4204, starved 0, picked 5, left 11, cost 80
-      stage 2: sold 0, fed 4204, starved 0, picked 22, left 0, cost 176
-      stage 3: sold 3904, fed 0, starved 300, picked 0, left 0, cost 0
-      stage 4: sold 0, fed 0, starved 0, picked 0, left 0, cost 0
-      stage 5: sold 0, fed 0, starved 0, picked 0, left 0, cost 0
-      cocoons 0, owed 0: coats pawned
-      """,
-  )
-}
-
-test "with a cocoon more, there's no tie" with scenarios {
-  expect_account(
-    "4204 --rule F[+L]-L --deposit 1128 --sell best",
-    """
-      stage 1: sold 0, fed 4204, starved 0, picked 5, left 11, cost 80
-      stage 2: sold 4036, fed 168, starved 0, picked 1, left 21, cost 8
-      stage 3: sold 0, fed 168, starved 0, picked 5, left 37, cost 20
-      stage 4: sold 0, fed 168, starved 0, picked 21, left 53, cost 42
-      stage 5: sold 0, fed 168, starved 0, picked 105, left 1, cost 105
-      cocoons 168, owed 167: coats kept
-      """,
-  )
-}
-
-test "a rule with no leaf on its wood is still accepted" with scenarios {
-  expect_account(
-    "800 --rule [+L][-L]F",
-    """
-      stage 1: sold 0, fed 800, starved 0, picked 1, left 15, cost 16
-      stage 2: sold 0, fed 800, starved 0, picked 4, left 26, cost 32
-      stage 3: sold 0, fed 800, starved 0, picked 20, left 32, cost 80
-      stage 4: sold 0, fed 512, starved 288, picked 64, left 0, cost 128
-      stage 5: sold 0, fed 0, starved 512, picked 0, left 0, cost 0
-      cocoons 0, owed 400: coats pawned
-      """,
-  )
-}
-
-test "nothing is paid back for a sale that earns more than is owed" with scenarios {
-  expect_account(
-    "400 --deposit 200 --sell 5:300",
-    """
-      stage 1: sold 0, fed 400, starved 0, picked 1, left 8, cost 81
-      stage 2: sold 0, fed 400, starved 0, picked 2, left 22, cost 54
-      stage 3: sold 0, fed 400, starved 0, picked 10, left 56, cost 90
-      stage 4: sold 0, fed 400, starved 0, picked 50, left 118, cost 150
-      stage 5: sold 300, fed 100, starved 0, picked 63, left 291, cost 63
-      cocoons 100, owed 0: coats kept
-      """,
-  )
 }
