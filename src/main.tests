@@ -36,6 +36,8 @@ test "a scroll that can't be saved is reported" with scenarios {
 test "bad eggs and bad rules are refused, with the reason" with scenarios {
   (arguments, reason) = each(
     ("600 --rule F[L", "the rule has a [ with no ]"),
+    ("600 --rule FLLLLL", "at most 4 leaves"),
+    ("600 --rule {"F".repeat(60)}L --account", "at most 60 symbols"),
     ("-1", "can't be negative"),
     ("many", "EGGS"),
     ("", "EGGS"),

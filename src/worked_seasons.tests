@@ -4,6 +4,20 @@ import ./main { expect_account }
 
 // ## With no sale and no deposit
 
+test "with no eggs nothing is picked or owed, and the coats are pawned" with scenarios {
+  expect_account(
+    "0",
+    """
+      stage 1: sold 0, fed 0, starved 0, picked 0, left 9, cost 0
+      stage 2: sold 0, fed 0, starved 0, picked 0, left 27, cost 0
+      stage 3: sold 0, fed 0, starved 0, picked 0, left 81, cost 0
+      stage 4: sold 0, fed 0, starved 0, picked 0, left 243, cost 0
+      stage 5: sold 0, fed 0, starved 0, picked 0, left 729, cost 0
+      cocoons 0, owed 0: coats pawned
+      """,
+  )
+}
+
 test "800 eggs strip the tree, and the coats are pawned" with scenarios {
   expect_account(
     "800",
@@ -14,6 +28,34 @@ test "800 eggs strip the tree, and the coats are pawned" with scenarios {
       stage 4: sold 0, fed 800, starved 0, picked 100, left 20, cost 300
       stage 5: sold 0, fed 96, starved 704, picked 60, left 0, cost 60
       cocoons 96, owed 400: coats pawned
+      """,
+  )
+}
+
+test "a rule with spaces grows the same tree as without them" with scenarios {
+  expect_account(
+    "601 --rule 'F [++L] F [--L] +L'",
+    """
+      stage 1: sold 0, fed 601, starved 0, picked 1, left 8, cost 81
+      stage 2: sold 0, fed 601, starved 0, picked 4, left 20, cost 108
+      stage 3: sold 0, fed 601, starved 0, picked 16, left 44, cost 144
+      stage 4: sold 0, fed 601, starved 0, picked 76, left 56, cost 228
+      stage 5: sold 0, fed 268, starved 333, picked 168, left 0, cost 168
+      cocoons 268, owed 301: coats pawned
+      """,
+  )
+}
+
+test "a tree with one leaf feeds the hatchlings, and then all starve" with scenarios {
+  expect_account(
+    "1000 --rule=-FL",
+    """
+      stage 1: sold 0, fed 1000, starved 0, picked 1, left 0, cost 1
+      stage 2: sold 0, fed 0, starved 1000, picked 0, left 0, cost 0
+      stage 3: sold 0, fed 0, starved 0, picked 0, left 0, cost 0
+      stage 4: sold 0, fed 0, starved 0, picked 0, left 0, cost 0
+      stage 5: sold 0, fed 0, starved 0, picked 0, left 0, cost 0
+      cocoons 0, owed 500: coats pawned
       """,
   )
 }
@@ -72,6 +114,35 @@ test "an offer of more worms than are alive sells the living" with scenarios {
       stage 4: sold 0, fed 0, starved 0, picked 0, left 0, cost 0
       stage 5: sold 0, fed 0, starved 0, picked 0, left 0, cost 0
       cocoons 0, owed 1900: coats pawned
+      """,
+  )
+}
+
+test "nothing is sold if every worm has starved by then" with scenarios {
+  expect_account(
+    "5000 --sell 4:10",
+    """
+      stage 1: sold 0, fed 5000, starved 0, picked 5, left 4, cost 405
+      stage 2: sold 0, fed 2400, starved 2600, picked 12, left 0, cost 324
+      stage 3: sold 0, fed 0, starved 2400, picked 0, left 0, cost 0
+      stage 4: sold 0, fed 0, starved 0, picked 0, left 0, cost 0
+      stage 5: sold 0, fed 0, starved 0, picked 0, left 0, cost 0
+      cocoons 0, owed 2500: coats pawned
+      """,
+  )
+}
+
+test "the most eggs that can be counted, and a count that's larger still, are accepted"
+    with scenarios {
+  expect_account(
+    "9223372036854775807 --sell 2:9999999999999999999999999",
+    """
+      stage 1: sold 0, fed 9000, starved 9223372036854766807, picked 9, left 0, cost 729
+      stage 2: sold 9000, fed 0, starved 0, picked 0, left 0, cost 0
+      stage 3: sold 0, fed 0, starved 0, picked 0, left 0, cost 0
+      stage 4: sold 0, fed 0, starved 0, picked 0, left 0, cost 0
+      stage 5: sold 0, fed 0, starved 0, picked 0, left 0, cost 0
+      cocoons 0, owed 4611686018427386104: coats pawned
       """,
   )
 }
@@ -158,6 +229,21 @@ test "nothing is paid back for a sale that earns more than is owed" with scenari
       stage 4: sold 0, fed 400, starved 0, picked 50, left 118, cost 150
       stage 5: sold 300, fed 100, starved 0, picked 63, left 291, cost 63
       cocoons 100, owed 0: coats kept
+      """,
+  )
+}
+
+test "a deposit may have leading zeros, and comes off the debt with the last sale given"
+    with scenarios {
+  expect_account(
+    "300 --sell 3:100 --sell 2:4 --deposit 007",
+    """
+      stage 1: sold 0, fed 300, starved 0, picked 1, left 8, cost 81
+      stage 2: sold 4, fed 296, starved 0, picked 2, left 22, cost 54
+      stage 3: sold 0, fed 296, starved 0, picked 8, left 58, cost 72
+      stage 4: sold 0, fed 296, starved 0, picked 37, left 137, cost 111
+      stage 5: sold 0, fed 296, starved 0, picked 185, left 226, cost 185
+      cocoons 296, owed 143: coats kept
       """,
   )
 }
