@@ -1,7 +1,7 @@
 import ./captions
 import ./rule
+import ./samples { tree_with }
 import ./selling { Sale, SaleScene }
-import ./tree
 
 // The numbers in some lines, in order, with or without commas.
 fn numbers(lines: Str) -> List<Int> {
@@ -17,7 +17,7 @@ test "the account adds up, and tells the same season as the scroll's captions" (
   count: Few,
   savings: season.Deposit,
 ) {
-  mulberry = tree.grow(rule.parse("F{"L".repeat(leaf_count)}"))
+  mulberry = tree_with(leaf_count)
   deposit = each(0, savings % ((eggs + 1) / 2 + 1))
   year = season.raise(eggs, mulberry, Sale { scene: sale_scene, count }, deposit)
   account = write(year)

@@ -1,4 +1,4 @@
-fn tree_with(leaf_count: LeafCount) -> Tree { tree.grow(rule.parse("F{"L".repeat(leaf_count)}")) }
+import ./samples { tree_with }
 
 // What's owed minus the cocoons, and whether the coats are pawned, from the ticket's words. It
 // shares no code with the season.

@@ -1,11 +1,5 @@
-import ./rule
+import ./samples { grown, standard_season, standard_tree }
 import ./selling { Sale }
-
-fn standard_tree() -> Tree { tree.grow(rule.parse(rule.standard)) }
-
-fn standard_season(eggs: season.Eggs, sale: Sale? = none, deposit: season.Deposit = 0) -> Season {
-  season.raise(eggs, standard_tree(), sale, deposit)
-}
 
 fn standard_ending(year: Season) -> Caption { of_ending(year, standard_tree()) }
 
@@ -27,7 +21,7 @@ test "the verse follows what happened" {
 }
 
 test "a tree with one leaf is just enough for a thousand hatchlings" {
-  year = season.raise(1000, tree.grow(rule.parse("FL")))
+  year = season.raise(1000, grown("FL"))
   expect of_scene(year, 0).verse == "The last leaf is just enough."
 }
 

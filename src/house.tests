@@ -1,10 +1,10 @@
-import ./rule
+import ./samples { standard_season }
 import ./selling { Sale }
 import ./viewing
 
 // The trays in the house, and how many of them have worms.
 fn trays(eggs: season.Eggs, scene: Scene, sale: Sale? = none) -> (Int, Int) {
-  painting = Html.join(paint(season.raise(eggs, tree.grow(rule.parse(rule.standard)), sale), scene))
+  painting = Html.join(paint(standard_season(eggs, sale), scene))
   (painting.text().count("class='tray'"), painting.text().count("class='worms'"))
 }
 
@@ -30,7 +30,7 @@ test "so are those of sold worms, from the sale on" {
 
 test "each tray has a place of its own, and from 91 eggs up the last scene's reach the rafters" {
   (eggs, scene) = (each(1, 90, 91, 600, 100_000), each(0..5))
-  painting = Html.join(paint(season.raise(eggs, tree.grow(rule.parse(rule.standard))), scene))
+  painting = Html.join(paint(standard_season(eggs), scene))
   rims = viewing.daubs(painting.text()).filter(daub => daub.is_in("tray") and daub.fill == straw)
   places = rims.map(rim => rim.origin)
   expect viewing.are_apart(places, 50.0, 10.0)

@@ -1,4 +1,5 @@
 import ./rule
+import ./samples { grown }
 
 table Sample | text: Str {
   standard   | rule.standard
@@ -19,7 +20,7 @@ test "the black is the picked grammar's tree, and with the pale it's the unpicke
   sample: Sample,
   eggs: FewEggs,
 ) {
-  mulberry = tree.grow(rule.parse(sample.text))
+  mulberry = grown(sample.text)
   year = season.raise(eggs, mulberry)
 
   var unpicked = "L"
@@ -57,7 +58,7 @@ fn keep_leaves(word: Str, wanted: Int) -> Text {
 }
 
 test "nothing black floats: it all joins the trunk through black wood" {
-  mulberry = tree.grow(rule.parse(each(Sample.all).text))
+  mulberry = grown(each(Sample.all).text)
   year = season.raise(each(1, 300, 520, 2000), mulberry)
   var reached = Set.of([(F64(0).bits(), F64(0).bits())])
   for mark in divide(mulberry, year, each(0..5)).black {

@@ -1,4 +1,5 @@
 import ./rule { Step }
+import ./samples { grown, standard_tree }
 import ./spelling { spell }
 
 fn expect_to_fit(mulberry: Tree) {
@@ -14,12 +15,12 @@ fn expect_to_fit(mulberry: Tree) {
 }
 
 test "any rule's tree stays in its scene, and above the ground" (steps: List<Step>) {
-  branching = rule.parse("F{spell(steps)}L") catch :too_long | :too_many_leaves { return }
-  expect_to_fit(tree.grow(branching))
+  mulberry = grown("F{spell(steps)}L") catch :too_long | :too_many_leaves { return }
+  expect_to_fit(mulberry)
 }
 
 test "so does a tree that weeps, sprawls or has all its leaves at the base" {
-  expect_to_fit(tree.grow(rule.parse(each("+++++++F[+L]L", "[++++FL][----FL]", "LLLLF"))))
+  expect_to_fit(grown(each("+++++++F[+L]L", "[++++FL][----FL]", "LLLLF")))
 }
 
 // A limb whose end is at this level. In the standard tree's last scene, 2 is stout and 4 is a twig.
@@ -28,14 +29,14 @@ fn limb_mark(from: Point, to: Point, to_level: F64) -> Mark {
 }
 
 test "the seat is at the top of the highest limb if that's stout, whatever hangs above it" {
-  view = View.of(tree.grow(rule.parse(rule.standard)), 4)
+  view = View.of(standard_tree(), 4)
   wood = [1.0, 5.0, 2.0].map(height => limb_mark(tree.trunk_top, vec2(0.0, height), 1.0))
   leaf = Mark { shape: :leaf(Leaf { at: vec2(0.0, 9.0), heading: 0.0 }), source: none }
   expect view.seat(wood + [leaf]) == view.on_silk(vec2(0.0, 5.0))
 }
 
 test "under twigs the seat is lower on the same bough, and not on another" {
-  view = View.of(tree.grow(rule.parse(rule.standard)), 4)
+  view = View.of(standard_tree(), 4)
   wood = [
     limb_mark(tree.trunk_top, vec2(0.0, 1.0), 1.0),
     limb_mark(vec2(0.0, 1.0), vec2(0.0, 2.4), 2.0),
@@ -47,7 +48,7 @@ test "under twigs the seat is lower on the same bough, and not on another" {
 }
 
 test "if the stout joint is too low, the seat is just past halfway, where the bough is thickest" {
-  view = View.of(tree.grow(rule.parse(rule.standard)), 4)
+  view = View.of(standard_tree(), 4)
   wood = [
     limb_mark(tree.trunk_top, vec2(0.0, 2.0), 2.0),
     limb_mark(tree.trunk_top, vec2(1.0, 3.0), 2.0),
@@ -58,7 +59,7 @@ test "if the stout joint is too low, the seat is just past halfway, where the bo
 }
 
 test "on a limb that droops, the seat is at its base" {
-  view = View.of(tree.grow(rule.parse(rule.standard)), 4)
+  view = View.of(standard_tree(), 4)
   expect view.seat([limb_mark(tree.trunk_top, vec2(0.1, -0.2), 1.0)])
     == view.on_silk(tree.trunk_top)
 }

@@ -1,4 +1,5 @@
 import random
+import ./samples { grown }
 import ./season { Deposit, Eggs }
 import ./selling { Sale }
 import ./spelling { drawn_rule, has_leaf_on_wood, spell }
@@ -413,7 +414,7 @@ test "three leaves in a row are painted as three, and the picked one isn't under
 // that. A scroll with no eggs paints them all, in the tree's order, and others have the same
 // strokes.
 fn expect_no_leaf_to_hide_another(text: Str) {
-  crowns = tree.grow(rule.parse(text)).crowns
+  crowns = grown(text).crowns
   painted = daubs(svg(0, text))
   for scene, crown in crowns {
     var tips = Map<(u64, u64), List<F64>>()
@@ -453,7 +454,7 @@ test "nor where leaves come full circle, meet from different shoots, or all shar
 
 // Only the first scene is painted, which is far quicker than a scroll.
 fn first_scene(eggs: Eggs, text: Str) -> List<Daub> {
-  mulberry = tree.grow(rule.parse(text))
+  mulberry = grown(text)
   daubs(scene_panel(mulberry, season.raise(eggs, mulberry), 0).painting.xml())
 }
 

@@ -1,6 +1,4 @@
-fn standard_season(eggs: Eggs, sale: Sale? = none, deposit: Deposit = 0) -> Season {
-  raise(eggs, tree.grow(rule.parse(rule.standard)), sale, deposit)
-}
+import ./samples { grown, standard_season }
 
 fn pickings(season: Season) -> List<Int> { season.stages.map(stage => stage.picked()) }
 
@@ -101,7 +99,7 @@ fn mean_distance(leaves: [tree.Leaf], fates: [Fate], wanted: Fate) -> F64 {
 }
 
 test "the family picks the outer leaves and leaves the inner, until the last stage" {
-  mulberry = tree.grow(rule.parse(each(rule.standard, "F[+FL][-FL]FL", "F[++L]F[--L]F[+L]-L")))
+  mulberry = grown(each(rule.standard, "F[+FL][-FL]FL", "F[++L]F[--L]F[+L]-L"))
   scene = each(0..5)
   (leaves, fates) = (mulberry.crowns[scene].leaves, raise(300, mulberry).stages[scene].fates)
   (picked, left) = (mean_distance(leaves, fates, :picked), mean_distance(leaves, fates, :hanging))
