@@ -1,7 +1,8 @@
 import ./samples { tree_with }
 
-// What's owed minus the cocoons, and whether the coats are pawned, from the ticket's words. It
-// shares no code with the season.
+// What's owed minus the cocoons, and whether the coats are pawned, by README.md's sections on the
+// worms, the deposit and the sale. Stages count from 1, so a `sale_stage` of 0 is no sale. It
+// shares no code with the season, so that one slip can't change both.
 fn modeled_loss(
   eggs: Int,
   leaf_count: Int,
@@ -27,7 +28,8 @@ fn modeled_loss(
   (owed - worms, worms == 0 or worms < owed)
 }
 
-type FewEggs = Int where 0 <= it <= 20_000
+// This goes past the 16,000 hatchlings that the largest sapling can feed.
+type LargeHatch = Int where 0 <= it <= 20_000
 
 fn expect_best_as_modeled(eggs: Eggs, leaf_count: LeafCount, deposit: Deposit) {
   var first = (modeled_loss(eggs, leaf_count, deposit, 0, 0), 0, 0)
@@ -48,13 +50,17 @@ fn expect_best_as_modeled(eggs: Eggs, leaf_count: LeafCount, deposit: Deposit) {
 }
 
 test "the best sale has the greatest margin, then the coats, the fewest worms and the earliest stage" (
-  eggs: FewEggs,
+  eggs: LargeHatch,
   leaf_count: LeafCount,
 ) {
   expect_best_as_modeled(eggs, leaf_count, 0)
 }
 
-test "so it has after any deposit" (eggs: FewEggs, leaf_count: LeafCount, owing: FewEggs) {
+test "after any deposit, the best sale is the one that the model ranks first" (
+  eggs: LargeHatch,
+  leaf_count: LeafCount,
+  owing: LargeHatch,
+) {
   price = (eggs + 1) / 2
   expect_best_as_modeled(eggs, leaf_count, price - owing % (price + 1))
 }
@@ -64,7 +70,7 @@ test "no worm is sold just to earn more than is owed" {
   expect best(800, tree_with(3), 400) == Sale { scene: 1, count: 336 }
 }
 
-test "a tie goes to keeping the coats, even if that takes more worms" {
+test "a tie for the best sale goes to keeping the coats, even if that takes more worms" {
   mulberry = tree_with(2)
   expect best(4204, mulberry, 1127) == Sale { scene: 1, count: 4036 }
 
@@ -73,8 +79,8 @@ test "a tie goes to keeping the coats, even if that takes more worms" {
   expect year.cocoons() == cocoons and year.debt() == cocoons
 }
 
-// Drawn deposits seldom land on such a tie.
-test "the model agrees at that tie, and on either side of it" {
+// Drawn deposits seldom land on a tie that the coats settle.
+test "the best sale is the model's where the coats settle a tie, and on either side of it" {
   expect_best_as_modeled(4204, 2, each(1126..=1128))
 }
 

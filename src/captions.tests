@@ -10,7 +10,7 @@ test "a caption accounts for every leaf and every worm" {
     == ["207 leaves picked, 0 left, 522 never grew", "331 worms fed, 269 starved"]
 }
 
-test "the verse follows what happened" {
+test "the last scene's verse follows how the worms fared" {
   (eggs, expected) = each(
     (300, "All are fed, and the tree is not yet bare."),
     (600, "The last leaf, and still they are hungry."),

@@ -23,7 +23,7 @@ test "the trays of starved worms are empty" {
   expect trays(0, 4) == (0, 0)
 }
 
-test "so are those of sold worms, from the sale on" {
+test "the trays of sold worms are empty, from the sale on" {
   half = Sale { scene: 2, count: 150 }
   expect [1, 2, 3, 4].map(scene => trays(300, scene, half)) == [(2, 2), (4, 2), (10, 5), (33, 17)]
 }

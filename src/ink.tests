@@ -9,7 +9,8 @@ table Sample | text: Str {
   bushy      | "F[+L][-L]F[+L]L"
 }
 
-type FewEggs = Int where 0 <= it <= 3000
+// The model feeds the worms one at a time.
+type SmallHatch = Int where 0 <= it <= 3000
 
 fn limb_count(marks: [Mark]) -> Int { marks.count(mark => mark.shape is :limb(_)) }
 
@@ -18,7 +19,7 @@ fn leaf_count(marks: [Mark]) -> Int { marks.count(mark => mark.shape is :leaf(_)
 // The spec's story, told by rewriting strings. A picked leaf is rubbed out of the living tree's.
 test "the black is the picked grammar's tree, and with the pale it's the unpicked one's" (
   sample: Sample,
-  eggs: FewEggs,
+  eggs: SmallHatch,
 ) {
   mulberry = grown(sample.text)
   year = season.raise(eggs, mulberry)

@@ -19,7 +19,7 @@ test "any rule's tree stays in its scene, and above the ground" (steps: List<Ste
   expect_to_fit(mulberry)
 }
 
-test "so does a tree that weeps, sprawls or has all its leaves at the base" {
+test "a tree that weeps, sprawls or has all its leaves at the base stays in its scene" {
   expect_to_fit(grown(each("+++++++F[+L]L", "[++++FL][----FL]", "LLLLF")))
 }
 

@@ -152,9 +152,13 @@ test "the scenes and the ending stand side by side from the left, inside the bro
   expect_side_by_side(svg(each(0, 1, 300, 600, 800)))
 }
 
-test "so do those of an odd tree" { expect_side_by_side(svg(each(1, 600), each(odd_rules))) }
+test "the scenes of an odd tree stand side by side, inside the brocade" {
+  expect_side_by_side(svg(each(1, 600), each(odd_rules)))
+}
 
-test "so does a large harvest" { expect_side_by_side(svg(1800, "F[++L]F[--L]F[+L]-L")) }
+test "a large harvest stands beside the scenes, inside the brocade" {
+  expect_side_by_side(svg(1800, "F[++L]F[--L]F[+L]-L"))
+}
 
 // The strokes or the leaves of one scene's tree, in black or in pale.
 fn tree_daubs(painted: [Daub], scene: Scene, class: Str, tag: Str) -> List<Daub> {
@@ -224,7 +228,7 @@ test "the child is on the highest living bough, and never on a lost one" {
   expect_child_on_top(svg(each(0, 300, 600, 800, 2000, 9000)))
 }
 
-test "that holds on an odd tree too" {
+test "the child is on the highest living bough of an odd tree" {
   expect_child_on_top(svg(each(0, 600, 20_000), each(odd_rules)))
 }
 
@@ -445,7 +449,7 @@ test "whatever the rule, no leaf hides another on its tip" (
   }
 }
 
-test "nor where leaves come full circle, meet from different shoots, or all share one tip" {
+test "no leaf hides another where they come full circle, meet from two shoots, or share one tip" {
   set_time_limit(120s)
   expect_no_leaf_to_hide_another(
     each(rule.standard, "FL{"+".repeat(15)}L", "[+L]F[+L][-L]", "LLLLF", "LLL+++++++FL")
@@ -470,12 +474,12 @@ test "black leaves don't hide the first scene's picking" {
   expect_picking_to_show(300, each(rule.standard, "FF[+L][-L]L", "F[+L][-L]L"))
 }
 
-test "nor where leaves crowd one tip, or all stand within a leaf's length of one another" {
+test "the first picking shows where leaves crowd one tip, or all stand within a leaf's length" {
   crowd = each("FLLLL", "LLLFL", "LLL+++++++FL", "L+F+L+FL+F+L")
   expect_picking_to_show(1, "{crowd}[{"F".repeat(each(0, 8, 40))}]")
 }
 
-test "the picked leaf turns clear of the boughs and the trunk too" {
+test "the first scene's picked leaf turns clear of the boughs and the trunk" {
   text = each("[[[F[+F-FF[F]]F]FL[LF]]]", "++++[++L]+++F++++++FL+++++++F+FF+++++++++[+]")
   (painted, blade) = (first_scene(1, text), viewing.blade_in(portrait.leaf_shape.xml()))
   at = painted.find_where(daub => daub.is_in("picked")) else panic("nothing was picked")

@@ -16,7 +16,7 @@ test "a sale is a stage from 2 to 5, and a count of any size" {
   expect parse("5:{"9".repeat(40)}") == Sale { scene: 4, count: Int.max_value() }
 }
 
-test "nothing else is a sale" {
+test "a sale is refused if its stage or its count is missing, out of range or not plain digits" {
   expect parse("{each("", "0", "1", "6", "+3", " 3", "99999999999999999999")}:5") is none
   expect parse("3{each("", ":", ":0", ":-1", ":+1", ":1.5", ":1,000", ": 1", ":1:1", ":x")}")
     is none
