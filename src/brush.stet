@@ -7,6 +7,15 @@ import ./tree { Point }
 // A point that's short to write, for drawings that are listed by hand.
 pub type Spot = (F64, F64)
 
+// The round patch of silk that one touch of the brush covers.
+pub data Dab { center: Point, radius: F64 }
+
+// How much of the line through their centers is in both.
+pub fn Dab.overlap(self, other: Dab) -> F64 {
+  depth = @radius + other.radius - (@center - other.center).length()
+  depth.clamp(0.0, 2.0 * min(@radius, other.radius))
+}
+
 pub const black = "#1d1a17"
 pub const cinnabar = "#b2402c"
 pub const leaf_green = "#5c7a48"
@@ -21,15 +30,22 @@ pub fn line(spots: [Spot], width: F64 = 1.0) -> Html {
   stroke(spine, along => width * (0.3 + 0.8 * (pi * (0.08 + 0.92 * along.pow(0.7))).sin()))
 }
 
-// A stroke with rounded ends. `width_at` is given the way along it, from 0 to 1.
-pub fn stroke(spine: [Point], width_at: fn(F64) -> F64) -> Html {
-  require spine.size >= 2
+// `width_at` is given the way along the stroke, from 0 to 1.
+fn stroke(spine: [Point], width_at: fn(F64) -> F64) -> Html {
+  stroke_through(List.filled_by(spine.size, at => {
+    Dab { center: spine[at], radius: width_at(F64(at) / F64(spine.size - 1)) / 2.0 }
+  }))
+}
 
-  last = spine.size - 1
+// A stroke with rounded ends, which is as wide as each dab that it passes through.
+pub fn stroke_through(dabs: [Dab]) -> Html {
+  require dabs.size >= 2
+
+  last = dabs.size - 1
   var near_side = List<Point>(), far_side = List<Point>()
-  for at, point in spine {
-    direction = (spine[min(at + 1, last)] - spine[max(at - 1, 0)]).normalize_or_zero()
-    ahead = direction * (width_at(F64(at) / F64(last)) / 2.0)
+  for at, dab in dabs {
+    direction = (dabs[min(at + 1, last)].center - dabs[max(at - 1, 0)].center).normalize_or_zero()
+    (point, ahead) = (dab.center, direction * dab.radius)
     aside = ahead.perpendicular()
     if at == 0 {
       near_side.extend([point - ahead * 0.8 - aside * 0.5, point - ahead * 0.8 + aside * 0.5])

@@ -1,8 +1,9 @@
 // Paints the mulberry in one scene. The foot of its trunk is at (0, 0) on the silk.
 import markup
-import math { pi, tau }
+import math { tau }
 import vectors { vec2 }
-import ./brush { cinnabar, number }
+import ./boughs
+import ./brush { Dab, cinnabar, number }
 import ./ink { Inked }
 import ./picking { Fate }
 import ./tree { Crown, Leaf, Limb, Mark, Point, Scene, Tree, scene_count }
@@ -10,7 +11,6 @@ import ./tree { Crown, Leaf, Limb, Mark, Point, Scene, Tree, scene_count }
 const max_height = 585.0
 const max_width = 860.0
 const turns_in_a_circle = 15
-const trunk_bow = 0.09
 
 // The old wood lengthens too, so the whole tree is drawn larger in each scene.
 const stature: [F64; scene_count] = [0.62, 0.7, 0.78, 0.88, 1.0]
@@ -115,15 +115,8 @@ fn fan(headings: [F64]) -> List<F64> {
 // first turns clear of the wood, and then the others lean away from it. They do so whether or not
 // it's picked, since the eggs mustn't change the tree.
 fn View.uncover(edit self, first: Int, crown: Crown) {
-  bole = Limb {
-    from: vec2(0.0, -@trunk),
-    to: tree.trunk_top,
-    from_level: 0.0,
-    to_level: 0.0,
-    bow: trunk_bow,
-  }
-
-  @turn_away(first, crown.leaves, ([bole] + limbs_in(crown.wood)).flat_map(limb => @dabs(limb)))
+  wood = [boughs.rough_trunk(self)] + limbs_in(crown.wood)
+  @turn_away(first, crown.leaves, wood.flat_map(limb => boughs.dabs(self, limb)))
 
   blade = @blade(crown.leaves[first].at, @leaf_headings[first])
   for index in 0..crown.leaves.size {
@@ -133,7 +126,7 @@ fn View.uncover(edit self, first: Int, crown: Crown) {
 
 // Moves a leaf to the free place on its tip where it overlaps these least, by as few turns as it
 // can.
-fn View.turn_away(edit self, index: Int, leaves: [Leaf], avoided: [Disc]) {
+fn View.turn_away(edit self, index: Int, leaves: [Leaf], avoided: [Dab]) {
   (at, own) = (leaves[index].at, @leaf_headings[index])
   var taken = List<F64>()
   for other, leaf in leaves {
@@ -153,23 +146,14 @@ fn View.turn_away(edit self, index: Int, leaves: [Leaf], avoided: [Disc]) {
 
   @leaf_headings[index] = places.min_by(heading => {
     blade = @blade(at, heading)
-    avoided.sum(disc => blade.overlap(disc))
+    avoided.sum(dab => blade.overlap(dab))
   }) else panic("a leaf can stay where it is")
 }
 
-// A round patch of the silk.
-data Disc { center: Point, radius: F64 }
-
-// How much of the line through their centers is in both.
-fn Disc.overlap(self, other: Disc) -> F64 {
-  depth = @radius + other.radius - (@center - other.center).length()
-  depth.clamp(0.0, 2.0 * min(@radius, other.radius))
-}
-
-// A disc on the silk that holds all of a leaf but its stalk and its point.
-fn View.blade(self, at: Point, heading: F64) -> Disc {
+// A dab that holds all of a leaf but its stalk and its point.
+fn View.blade(self, at: Point, heading: F64) -> Dab {
   (angle, size) = @fluttered(Leaf { at, heading })
-  Disc {
+  Dab {
     center: @on_silk(at) + vec2(angle.sin(), -angle.cos()) * (0.65 * size),
     radius: 0.33 * size,
   }
@@ -191,12 +175,13 @@ pub fn View.seat(self, marks: [Mark]) -> Point {
   // On the silk, higher is less.
   var top = @on_silk(tree.trunk_top).y
   for limb in limbs {
-    for dab in @dabs(limb) { top = min(top, dab.center.y - dab.radius) }
+    for dab in boughs.dabs(self, limb) { top = min(top, dab.center.y - dab.radius) }
   }
 
   if @on_silk(joint).y <= top / 2.0 { return @on_silk(joint) }
 
-  high_enough = bough.flat_map(limb => @dabs(limb)).filter(dab => dab.center.y <= top / 2.0)
+  high_enough =
+    bough.flat_map(limb => boughs.dabs(self, limb)).filter(dab => dab.center.y <= top / 2.0)
   stoutest = high_enough.max_by(dab => dab.radius) else panic("the highest bough reaches halfway")
   stoutest.center
 }
@@ -225,7 +210,7 @@ fn limbs_in(marks: [Mark]) -> List<Limb> {
 
 // The thickness of wood at a level. It falls by the same ratio with each shoot, from the trunk's to
 // a twig's.
-fn View.girth(self, level: F64) -> F64 {
+pub fn View.girth(self, level: F64) -> F64 {
   @twig_girth * (@trunk_girth / @twig_girth).pow(1.0 - level / @level)
 }
 
@@ -237,6 +222,7 @@ pub const leaf_shape: Html = "<path id='leaf' d='M-.015 0V-.4C-.17-.3-.34-.42-.2
 pub fn View.paint(self, inked: Inked, fates: [Fate]) -> Html {
   picked = inked.pale.filter(mark => is_just_picked(mark, fates))
   lost = inked.pale.filter(mark => not is_just_picked(mark, fates))
+  bole = boughs.bole(self).map(dabs => brush.stroke_through(dabs))
   """
     <g class='pale' fill='#4b4f4c'>
     <g opacity='0.16' stroke='#4b4f4c' stroke-width='1.2'>{@wood(lost)}</g>
@@ -244,7 +230,7 @@ pub fn View.paint(self, inked: Inked, fates: [Fate]) -> Html {
     <g class='picked' opacity='0.42' fill='{cinnabar}' fill-opacity='0.22' stroke='{cinnabar}' stroke-width='0.05'>{@foliage(picked)}</g>
     </g>
     <g class='black'>
-    {@bole()}
+    {bole}
     <g>{@wood(inked.black)}</g>
     <g fill-opacity='0.8'>{@foliage(inked.black)}</g>
     </g>
@@ -255,7 +241,9 @@ fn is_just_picked(mark: Mark, fates: [Fate]) -> Bool {
   mark.shape is :leaf(_) and mark.source is some(leaf) and fates[leaf.index] is :picked
 }
 
-fn View.wood(self, marks: [Mark]) -> List<Html> { limbs_in(marks).map(limb => @limb(limb)) }
+fn View.wood(self, marks: [Mark]) -> List<Html> {
+  limbs_in(marks).map(limb => brush.stroke_through(boughs.dabs(self, limb)))
+}
 
 fn View.foliage(self, marks: [Mark]) -> List<Html> {
   marks.filter_map(mark => {
@@ -263,64 +251,6 @@ fn View.foliage(self, marks: [Mark]) -> List<Html> {
     id = mark.source else panic("a leaf's mark names that leaf")
     @leaf(Leaf { ..leaf, heading: @leaf_headings[id.index] })
   })
-}
-
-fn View.limb(self, limb: Limb) -> Html {
-  (from, to) = (@on_silk(limb.from), @on_silk(limb.to))
-  gnarled(from, to, limb.bow, along => @girth_along(limb, along))
-}
-
-fn View.girth_along(self, limb: Limb, along: F64) -> F64 {
-  @girth(limb.from_level + (limb.to_level - limb.from_level) * along)
-}
-
-// Where the brush touches the silk as it paints a limb, from the base to the end.
-fn View.dabs(self, limb: Limb) -> List<Disc> {
-  spine = bowed(@on_silk(limb.from), @on_silk(limb.to), limb.bow)
-  List.filled_by(spine.size, step => {
-    along = F64(step) / F64(spine.size - 1)
-    Disc { center: spine[step], radius: @girth_along(limb, along) * swell(along, limb.bow) / 2.0 }
-  })
-}
-
-// The trunk, and the roots that it stands on.
-fn View.bole(self) -> List<Html> {
-  girth = @trunk_girth
-  foot = vec2(-0.6 * girth, -0.7 * girth)
-  var parts: List<Html> = [
-    gnarled(foot, @on_silk(vec2(0.0, 0.0)), trunk_bow, along => girth * (1.25 - 0.25 * along)),
-  ]
-  for (x, y, bow) in [(-1.9, 0.9, -0.18), (-0.4, 1.1, -0.1), (1.7, 0.9, 0.2)] {
-    parts.push(
-      gnarled(
-        foot - vec2(0.0, 0.5 * girth),
-        foot + vec2(x, y) * girth,
-        bow,
-        along => girth * (1.0 - 0.9 * along),
-      )
-    )
-  }
-
-  parts
-}
-
-// A stroke that bows to one side, and swells at the joints, where the brush pauses.
-fn gnarled(from: Point, to: Point, bow: F64, girth_at: fn(F64) -> F64) -> Html {
-  brush.stroke(bowed(from, to, bow), along => girth_at(along) * swell(along, bow))
-}
-
-fn bowed(from: Point, to: Point, bow: F64) -> List<Point> {
-  span = to - from
-  steps = (span.length() / 5.0).to_int_clamped(2, 12)
-  List.filled_by(steps + 1, step => {
-    along = F64(step) / F64(steps)
-    bend = bow * ((pi * along).sin() + 0.35 * (2.0 * pi * along).sin())
-    from + span * along + span.perpendicular() * bend
-  })
-}
-
-fn swell(along: F64, bow: F64) -> F64 {
-  1.0 - 0.2 * (pi * along).sin() + 0.05 * (23.0 * along + 90.0 * bow).sin()
 }
 
 // Leaves flutter, so each is turned and sized a little differently, by where it hangs. Two on one
