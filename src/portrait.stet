@@ -19,9 +19,6 @@ const trunk_girths: [F64; scene_count] = [6.5, 8.5, 11.0, 13.5, 17.0]
 // The twigs get finer as they multiply, so that the few old boughs stand out at the end.
 const twig_girths: [F64; scene_count] = [1.0, 0.8, 0.55, 0.4, 0.27]
 
-// On thinner wood than this, the child seems to float, so it sits there only to be high enough.
-const min_seat_girth = 2.8
-
 // Where the tree falls on the silk. It depends only on the unpicked tree. `left` and `right` are
 // how far the crown spreads from the trunk. `leaf_headings` has one for each of the scene's leaves.
 pub data View {
@@ -115,7 +112,7 @@ fn fan(headings: [F64]) -> List<F64> {
 // first turns clear of the wood, and then the others lean away from it. They do so whether or not
 // it's picked, since the eggs mustn't change the tree.
 fn View.uncover(edit self, first: Int, crown: Crown) {
-  wood = [boughs.rough_trunk(self)] + limbs_in(crown.wood)
+  wood = [boughs.rough_trunk(self)] + tree.limbs_in(crown.wood)
   @turn_away(first, crown.leaves, wood.flat_map(limb => boughs.dabs(self, limb)))
 
   blade = @blade(crown.leaves[first].at, @leaf_headings[first])
@@ -161,53 +158,6 @@ fn View.blade(self, at: Point, heading: F64) -> Dab {
 
 pub fn View.on_silk(self, point: Point) -> Point { vec2(point.x, -(point.y + @trunk)) * @scale }
 
-// A place to sit on the highest bough among these marks, at least halfway from the ground to the
-// top of their wood. It's the highest stout joint, or if that's too low, the stoutest place that
-// isn't.
-pub fn View.seat(self, marks: [Mark]) -> Point {
-  limbs = limbs_in(marks)
-  bough = highest_bough(limbs)
-  var joint = tree.trunk_top
-  for limb in bough {
-    if limb.to.y > joint.y and @girth(limb.to_level) >= min_seat_girth { joint = limb.to }
-  }
-
-  // On the silk, higher is less.
-  var top = @on_silk(tree.trunk_top).y
-  for limb in limbs {
-    for dab in boughs.dabs(self, limb) { top = min(top, dab.center.y - dab.radius) }
-  }
-
-  if @on_silk(joint).y <= top / 2.0 { return @on_silk(joint) }
-
-  high_enough =
-    bough.flat_map(limb => boughs.dabs(self, limb)).filter(dab => dab.center.y <= top / 2.0)
-  stoutest = high_enough.max_by(dab => dab.radius) else panic("the highest bough reaches halfway")
-  stoutest.center
-}
-
-// The limbs from the highest joint down to the trunk. Each of `limbs` comes after the one that it
-// stands on.
-fn highest_bough(limbs: [Limb]) -> List<Limb> {
-  var joint = tree.trunk_top
-  for limb in limbs {
-    if limb.to.y > joint.y { joint = limb.to }
-  }
-
-  var bough = List<Limb>()
-  for limb in reverse limbs {
-    if limb.to != joint { continue }
-    bough.push(limb)
-    joint = limb.from
-  }
-
-  bough
-}
-
-fn limbs_in(marks: [Mark]) -> List<Limb> {
-  marks.filter_map(mark => if mark.shape is :limb(limb) { limb } else { none })
-}
-
 // The thickness of wood at a level. It falls by the same ratio with each shoot, from the trunk's to
 // a twig's.
 pub fn View.girth(self, level: F64) -> F64 {
@@ -242,7 +192,7 @@ fn is_just_picked(mark: Mark, fates: [Fate]) -> Bool {
 }
 
 fn View.wood(self, marks: [Mark]) -> List<Html> {
-  limbs_in(marks).map(limb => brush.stroke_through(boughs.dabs(self, limb)))
+  tree.limbs_in(marks).map(limb => brush.stroke_through(boughs.dabs(self, limb)))
 }
 
 fn View.foliage(self, marks: [Mark]) -> List<Html> {

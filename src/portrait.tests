@@ -1,5 +1,5 @@
 import ./rule { Step }
-import ./samples { grown, standard_tree }
+import ./samples { grown }
 import ./spelling { spell }
 
 fn expect_to_fit(mulberry: Tree) {
@@ -21,47 +21,6 @@ test "any rule's tree stays in its scene, and above the ground" (steps: List<Ste
 
 test "a tree that weeps, sprawls or has all its leaves at the base stays in its scene" {
   expect_to_fit(grown(each("+++++++F[+L]L", "[++++FL][----FL]", "LLLLF")))
-}
-
-// A limb whose end is at this level. In the standard tree's last scene, 2 is stout and 4 is a twig.
-fn limb_mark(from: Point, to: Point, to_level: F64) -> Mark {
-  Mark { shape: :limb(Limb { from, to, from_level: 0.0, to_level, bow: 0.0 }), source: none }
-}
-
-test "the seat is at the top of the highest limb if that's stout, whatever hangs above it" {
-  view = View.of(standard_tree(), 4)
-  wood = [1.0, 5.0, 2.0].map(height => limb_mark(tree.trunk_top, vec2(0.0, height), 1.0))
-  leaf = Mark { shape: :leaf(Leaf { at: vec2(0.0, 9.0), heading: 0.0 }), source: none }
-  expect view.seat(wood + [leaf]) == view.on_silk(vec2(0.0, 5.0))
-}
-
-test "under twigs the seat is lower on the same bough, and not on another" {
-  view = View.of(standard_tree(), 4)
-  wood = [
-    limb_mark(tree.trunk_top, vec2(0.0, 1.0), 1.0),
-    limb_mark(vec2(0.0, 1.0), vec2(0.0, 2.4), 2.0),
-    limb_mark(vec2(0.0, 1.0), vec2(1.0, 3.0), 2.0),
-    limb_mark(vec2(0.0, 2.4), vec2(0.0, 4.0), 4.0),
-    limb_mark(vec2(0.0, 4.0), vec2(0.0, 5.0), 5.0),
-  ]
-  expect view.seat(wood) == view.on_silk(vec2(0.0, 2.4))
-}
-
-test "if the stout joint is too low, the seat is just past halfway, where the bough is thickest" {
-  view = View.of(standard_tree(), 4)
-  wood = [
-    limb_mark(tree.trunk_top, vec2(0.0, 2.0), 2.0),
-    limb_mark(tree.trunk_top, vec2(1.0, 3.0), 2.0),
-    limb_mark(vec2(0.0, 2.0), vec2(0.0, 5.0), 5.0),
-  ]
-  (seat, top) = (view.seat(wood), view.on_silk(vec2(0.0, 5.0)))
-  expect seat.x == 0.0 and 0.5 <= seat.y / top.y < 0.55
-}
-
-test "on a limb that droops, the seat is at its base" {
-  view = View.of(standard_tree(), 4)
-  expect view.seat([limb_mark(tree.trunk_top, vec2(0.1, -0.2), 1.0)])
-    == view.on_silk(tree.trunk_top)
 }
 
 test "a leaf keeps its heading if it can, and otherwise steps aside by a turn" {

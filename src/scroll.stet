@@ -12,6 +12,7 @@ import ./landscape
 import ./portrait { View }
 import ./rule { Rule }
 import ./season { Season }
+import ./seating
 import ./tree { Scene, Tree, scene_count }
 
 const height = 760.0
@@ -85,7 +86,7 @@ fn scene_panel(mulberry: Tree, year: Season, scene: Scene) -> Panel {
     house: 40.0,
     tree: foot.x,
     fork: view.trunk * view.scale,
-    seat: foot + view.seat(inked.black),
+    seat: foot + seating.find_seat(view, inked.black),
   }
 
   Panel {

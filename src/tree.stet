@@ -238,3 +238,7 @@ fn Shoot.follow(self, steps: [Step], start: Tip, edit rng: random.Rng, edit crow
 
 // A number from -1 to 1.
 fn wobble(edit rng: random.Rng) -> F64 { 2.0 * rng.float() - 1.0 }
+
+pub fn limbs_in(marks: [Mark]) -> List<Limb> {
+  marks.filter_map(mark => if mark.shape is :limb(limb) { limb } else { none })
+}
