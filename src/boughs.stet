@@ -3,7 +3,7 @@
 import math { pi }
 import vectors { vec2 }
 import ./brush { Dab }
-import ./portrait { View }
+import ./fitting { View }
 import ./tree { Limb, Point }
 
 const trunk_bow = 0.09

@@ -5,11 +5,13 @@ import ./brush { black, cinnabar, number, placed, silk }
 import ./calligraphy { Character }
 import ./captions { Caption }
 import ./endings
+import ./fitting { View }
+import ./foliage
 import ./house
 import ./household { Yard }
 import ./ink
 import ./landscape
-import ./portrait { View }
+import ./portrait
 import ./rule { Rule }
 import ./season { Season }
 import ./seating
@@ -81,6 +83,7 @@ fn scene_panel(mulberry: Tree, year: Season, scene: Scene) -> Panel {
 
   view = View.of(mulberry, scene)
   foot = vec2(330.0 + max(view.left, 160.0), 0.0)
+  headings = foliage.arrange(view, mulberry.crowns[scene], scene)
   inked = ink.divide(mulberry, year, scene)
   yard = Yard {
     house: 40.0,
@@ -95,7 +98,7 @@ fn scene_panel(mulberry: Tree, year: Season, scene: Scene) -> Panel {
       <g class='scene'>
       {inscription(calligraphy.numerals[scene], captions.of_scene(year, scene))}
       {placed(vec2(yard.house, 0.0), house.paint(year, scene))}
-      {placed(foot, [view.paint(inked, year.stages[scene].fates)])}
+      {placed(foot, [portrait.paint(view, headings, inked, year.stages[scene].fates)])}
       {household.paint(year.stages[scene], scene, yard)}</g>
       """,
   }

@@ -1,6 +1,6 @@
 // Finds the child's place in the tree.
 import ./boughs
-import ./portrait { View }
+import ./fitting { View }
 import ./tree { Limb, Mark, Point }
 
 // On thinner wood than this, the child seems to float, so it sits there only to be high enough.

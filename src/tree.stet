@@ -29,6 +29,10 @@ pub data LeafId { scene: Scene, index: Size }
 // `source` is the leaf that this is, or that it grew from. The sapling's wood has none.
 pub data Mark { shape: Shape, source: LeafId? }
 
+pub fn limbs_in(marks: [Mark]) -> List<Limb> {
+  marks.filter_map(mark => if mark.shape is :limb(limb) { limb } else { none })
+}
+
 // The whole tree in one scene. `level` is that of its leaves.
 pub data Crown { wood: List<Mark>, leaves: List<Leaf>, level: Int }
 
@@ -238,7 +242,3 @@ fn Shoot.follow(self, steps: [Step], start: Tip, edit rng: random.Rng, edit crow
 
 // A number from -1 to 1.
 fn wobble(edit rng: random.Rng) -> F64 { 2.0 * rng.float() - 1.0 }
-
-pub fn limbs_in(marks: [Mark]) -> List<Limb> {
-  marks.filter_map(mark => if mark.shape is :limb(limb) { limb } else { none })
-}

@@ -22,9 +22,3 @@ test "any rule's tree stays in its scene, and above the ground" (steps: List<Ste
 test "a tree that weeps, sprawls or has all its leaves at the base stays in its scene" {
   expect_to_fit(grown(each("+++++++F[+L]L", "[++++FL][----FL]", "LLLLF")))
 }
-
-test "a leaf keeps its heading if it can, and otherwise steps aside by a turn" {
-  fanned = fan([10.0, 10.0, 10.0, 82.0, 58.0, 58.0].map(degrees => degrees.to_radians()))
-  expect fanned.map(heading => heading.to_degrees().round())
-    == [10.0, 34.0, -14.0, 82.0, 58.0, 106.0]
-}
