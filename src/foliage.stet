@@ -6,100 +6,117 @@ import ./boughs
 import ./brush { Dab }
 import ./fitting { View }
 import ./picking
-import ./tree { Crown, Leaf, Point, Scene }
+import ./tree { Crown, Leaf, Mark, Point, Scene }
 
-const turns_in_a_circle = 15
+// A circle holds nearly a whole number of the rule's turns, which is 15.
+const turns_in_a_circle = (tau / tree.turn).round().to_int() else panic("a turn isn't 0")
 
 // The way that each of a scene's leaves points.
 pub fn arrange(view: View, crown: Crown, scene: Scene) -> List<F64> {
-  var headings = fanned_out(crown.leaves)
+  var foliage = Foliage.fanned_out(crown.leaves)
   if scene == 0 {
-    uncover(edit headings, view, picking.first_to_go(crown.leaves, scene), crown)
+    foliage.uncover(view, picking.first_to_go(crown.leaves, scene), crown.wood)
   }
 
-  headings
+  foliage.stalks.map(stalk => stalk.heading)
 }
 
-// The way that each leaf is painted, so that none hides another on its tip.
-fn fanned_out(leaves: [Leaf]) -> List<F64> {
-  var headings = leaves.map(leaf => leaf.heading)
-  indexes = List.filled_by(leaves.size, index => index)
-  for _, on_tip in indexes.group_by(
-    index => (leaves[index].at.x.bits(), leaves[index].at.y.bits())
-  ) {
-    for at, heading in fan(on_tip.map(index => leaves[index].heading)) {
-      headings[on_tip[at]] = heading
-    }
+// Each leaf has a stalk, in the crown's order, and each tip that bears leaves has a ring.
+data Foliage { stalks: List<Stalk>, rings: Map<Tip, Ring> }
+
+// A leaf, and the place that it holds on its tip's ring.
+data Stalk { at: Point, heading: F64, place: Int }
+
+type Tip = (u64, u64)
+
+fn tip_at(point: Point) -> Tip { (point.x.bits(), point.y.bits()) }
+
+// Each leaf in turn takes the free place that's nearest its own heading, so that none hides another
+// on its tip.
+fn Foliage.fanned_out(leaves: [Leaf]) -> Foliage {
+  var crowds = Map<Tip, Int>()
+  for leaf in leaves { crowds.increment(tip_at(leaf.at)) }
+
+  var stalks = List<Stalk>(), rings = Map<Tip, Ring>()
+  for leaf in leaves {
+    tip = tip_at(leaf.at)
+    edit ring = rings.get_or_insert_by(tip, () => Ring.new(leaf.heading, crowds[tip]))
+    place = ring.nearest_free_place(leaf.heading)
+    ring.set_taken(place, true)
+    stalks.push(Stalk { at: leaf.at, heading: ring.start + ring.angle(place), place })
   }
 
-  headings
-}
-
-// The circle around a tip has a place for each turn of the rule's, or for each leaf if that's more.
-// A leaf takes the free place that's nearest its own heading.
-fn fan(headings: [F64]) -> List<F64> {
-  places = max(turns_in_a_circle, headings.size)
-  spacing = tau / F64(places)
-  var is_taken = List.filled(places, false), fanned = List<F64>()
-  for heading in headings {
-    own = ((heading - headings[0]) / spacing).round().to_int() else panic("a heading is finite")
-
-    // This tries 0, 1, -1, 2, -2 and so on.
-    var aside = 0
-    while is_taken[(own + aside).floor_mod(places)] {
-      aside = if aside > 0 { -aside } else { 1 - aside }
-    }
-
-    is_taken[(own + aside).floor_mod(places)] = true
-    fanned.push(headings[0] + spacing * F64(own + aside))
-  }
-
-  fanned
+  Foliage { stalks, rings }
 }
 
 // The sapling's picking may be a single leaf, and the wash is behind the ink. So the leaf that goes
 // first turns clear of the wood, and then the others lean away from it. They do so whether or not
 // it's picked, since the eggs mustn't change the tree.
-fn uncover(edit headings: List<F64>, view: View, first: Int, crown: Crown) {
-  wood = [boughs.rough_trunk(view)] + tree.limbs_in(crown.wood)
-  turn_away(
-    edit headings,
-    view,
-    first,
-    crown.leaves,
-    wood.flat_map(limb => boughs.dabs(view, limb)),
-  )
+fn Foliage.uncover(edit self, view: View, first: Int, wood: [Mark]) {
+  limbs = [boughs.rough_trunk(view)] + tree.limbs_in(wood)
+  @turn_away(view, first, limbs.flat_map(limb => boughs.dabs(view, limb)))
 
-  blade = blade_of(view, crown.leaves[first].at, headings[first])
-  for index in 0..crown.leaves.size {
-    if index != first { turn_away(edit headings, view, index, crown.leaves, [blade]) }
+  blade = blade_of(view, @stalks[first].at, @stalks[first].heading)
+  for index in 0..@stalks.size {
+    if index != first { @turn_away(view, index, [blade]) }
   }
 }
 
-// Moves a leaf to the free place on its tip where it overlaps these least, by as few turns as it
+// Moves a leaf to the free place on its tip where it overlaps these least, by as few steps as it
 // can.
-fn turn_away(edit headings: List<F64>, view: View, index: Int, leaves: [Leaf], avoided: [Dab]) {
-  (at, own) = (leaves[index].at, headings[index])
-  var taken = List<F64>()
-  for other, leaf in leaves {
-    if leaf.at == at { taken.push(headings[other]) }
-  }
-
-  spacing = tau / F64(turns_in_a_circle)
-  var places: List<F64> = [own]
-  for turns in 1..=turns_in_a_circle / 2 {
-    for heading in [own + spacing * F64(turns), own - spacing * F64(turns)] {
-      // Places are a whole turn apart, so a leaf that's much nearer than that has this one.
-      if taken.all(other => (other - heading).cos() < (0.6 * spacing).cos()) {
-        places.push(heading)
-      }
-    }
-  }
-
-  headings[index] = places.min_by(heading => {
-    blade = blade_of(view, at, heading)
+fn Foliage.turn_away(edit self, view: View, index: Int, avoided: [Dab]) {
+  edit stalk = @stalks[index]
+  edit ring = @rings[tip_at(stalk.at)]
+  ring.set_taken(stalk.place, false)
+  steps = ring.steps_to_free_places(stalk.place).min_by(aside => {
+    blade = blade_of(view, stalk.at, stalk.heading + ring.angle(aside))
     avoided.sum(dab => blade.overlap(dab))
   }) else panic("a leaf can stay where it is")
+
+  stalk.heading += ring.angle(steps)
+  stalk.place += steps
+  ring.set_taken(stalk.place, true)
+}
+
+// The circle around a tip, cut into equal places that each hold one leaf. They're numbered
+// clockwise from the heading `start`, and a number may go around more than once, either way.
+data Ring { start: F64, is_taken: List<Bool> }
+
+// It has a place for each turn of the rule's, or for each leaf if that's more.
+fn Ring.new(start: F64, leaves: Int) -> Ring {
+  Ring { start, is_taken: List.filled(max(turns_in_a_circle, leaves), false) }
+}
+
+// The angle across this many places.
+fn Ring.angle(self, steps: Int) -> F64 { tau / F64(@is_taken.size) * F64(steps) }
+
+fn Ring.is_free(self, place: Int) -> Bool { not @is_taken[place.floor_mod(@is_taken.size)] }
+
+fn Ring.set_taken(edit self, place: Int, is_taken: Bool) {
+  @is_taken[place.floor_mod(@is_taken.size)] = is_taken
+}
+
+fn Ring.nearest_free_place(self, heading: F64) -> Int {
+  own = ((heading - @start) / @angle(1)).round().to_int() else panic("a heading is finite")
+  var aside = 0
+  while not @is_free(own + aside) { aside = next_nearest(aside) }
+  own + aside
+}
+
+// How far each free place is from this one, nearest first.
+fn Ring.steps_to_free_places(self, place: Int) -> List<Int> {
+  var steps = List<Int>(), aside = 0
+  for _ in 0..@is_taken.size {
+    if @is_free(place + aside) { steps.push(aside) }
+    aside = next_nearest(aside)
+  }
+
+  steps
+}
+
+// This counts 0, 1, -1, 2, -2 and so on.
+fn next_nearest(aside: Int) -> Int {
+  if aside > 0 { -aside } else { 1 - aside }
 }
 
 // A dab that holds all of a leaf but its stalk and its point.

@@ -105,7 +105,9 @@ pub const trunk_top: Point = vec2(0.0, 0.0)
 // Chosen by eye, for a standard tree that spreads wide and hides no leaf of the sapling.
 const seed = 30
 
-const turn = 0.42
+// The turn of a + or a -, in radians.
+pub const turn = 0.42
+
 const shortening = 0.9
 
 pub fn grow(branching: Rule) -> Tree uses nothing {
