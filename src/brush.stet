@@ -41,24 +41,28 @@ fn stroke(spine: [Point], width_at: fn(F64) -> F64) -> Html {
 pub fn stroke_through(dabs: [Dab]) -> Html {
   require dabs.size >= 2
 
+  // The outline goes out along the near side, and comes back along the far one.
   last = dabs.size - 1
-  var near_side = List<Point>(), far_side = List<Point>()
+  var corners = List<Point>(), far_side = List<Point>()
+  corners.reserve(2 * dabs.size + 4)
+  far_side.reserve(dabs.size)
   for at, dab in dabs {
     direction = (dabs[min(at + 1, last)].center - dabs[max(at - 1, 0)].center).normalize_or_zero()
     (point, ahead) = (dab.center, direction * dab.radius)
     aside = ahead.perpendicular()
     if at == 0 {
-      near_side.extend([point - ahead * 0.8 - aside * 0.5, point - ahead * 0.8 + aside * 0.5])
+      corners.extend([point - ahead * 0.8 - aside * 0.5, point - ahead * 0.8 + aside * 0.5])
     }
 
-    near_side.push(point + aside)
+    corners.push(point + aside)
     far_side.push(point - aside)
     if at == last {
-      near_side.extend([point + ahead * 0.8 + aside * 0.5, point + ahead * 0.8 - aside * 0.5])
+      corners.extend([point + ahead * 0.8 + aside * 0.5, point + ahead * 0.8 - aside * 0.5])
     }
   }
 
-  "<path d='{outline(near_side + far_side.reversed())}'/>"
+  for corner in reverse far_side { corners.push(corner) }
+  "<path d='{outline(corners)}'/>"
 }
 
 // A flat wash of color inside a curve.
