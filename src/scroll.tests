@@ -1,27 +1,9 @@
 import random
-import ./samples { grown }
-import ./season { Deposit, Eggs }
+import ./samples { grown, odd_rules, svg }
+import ./season { Eggs }
 import ./selling { Sale }
 import ./spelling { drawn_rule, has_leaf_on_wood, spell }
-import ./viewing { Daub, Pixel, darkness, daubs }
-
-fn svg(eggs: Eggs, text: Str = rule.standard, sale: Sale? = none, deposit: Deposit = 0) -> Text {
-  branching = rule.parse(text)
-  mulberry = tree.grow(branching)
-  paint(branching, mulberry, season.raise(eggs, mulberry, sale, deposit))
-}
-
-fn scenes(picture: Str) -> List<Str> {
-  picture.split_text("<g class='scene'>").list().last_items(5).map(it => it)
-}
-
-// The strokes and leaves in a scene's group of this class, which ends on a line of its own.
-fn brushwork(scene: Str, class: Str) -> List<Text> {
-  (_, some(rest)) = scene.cut_text("<g class='{class}'") else panic("the group is missing")
-  (group, _) = rest.cut_text("\n</g>")
-  tags = group.split('<').filter(tag => tag.starts_with("path") or tag.starts_with("use"))
-  tags.map(tag => "{tag.trim()}")
-}
+import ./viewing { Daub, Pixel, brushwork, darkness, daubs, extent, scenes, tree_daubs, words_in }
 
 test "in the SVG, black and pale are stroke for stroke the tree of a scroll with no eggs" {
   text = each(rule.standard, "FLF[+F[-L]F]", "FF[+L][-L]L")
@@ -115,17 +97,6 @@ test "just the leaves picked in a scene are outlined there, and in a color of th
   }
 }
 
-// Trees that weep, sprawl, coil, or have all their leaves at the base.
-const odd_rules: List<Text> = ["FL", "+++++++F[+L]L", "[++++FL][----FL]", "F+F+F+F+F+FL", "LLF"]
-
-// The top left and the bottom right of all that's in a class.
-fn extent(painted: [Daub], class: Str) -> (Pixel, Pixel) {
-  points = painted.filter(daub => daub.is_in(class)).flat_map(daub => daub.outline)
-  var low = points[0], high = points[0]
-  for point in points { (low, high) = (low.min(point), high.max(point)) }
-  (low, high)
-}
-
 // The title's paper ends at 450, and the brocade is 42 wide at the ends and 21 along the edges.
 fn expect_side_by_side(picture: Str) {
   painted = daubs(picture)
@@ -158,11 +129,6 @@ test "the scenes of an odd tree stand side by side, inside the brocade" {
 
 test "a large harvest stands beside the scenes, inside the brocade" {
   expect_side_by_side(svg(1800, "F[++L]F[--L]F[+L]-L"))
-}
-
-// The strokes or the leaves of one scene's tree, in black or in pale.
-fn tree_daubs(painted: [Daub], scene: Scene, class: Str, tag: Str) -> List<Daub> {
-  painted.filter(daub => daub.is_in("scene {scene}") and daub.is_in(class) and daub.tag == tag)
 }
 
 // A point down the middle of a stroke, and the stroke's width there.
@@ -347,16 +313,6 @@ test "a large harvest is all painted, with no cocoon on another or on the captio
 
   // The caption ends above y = 240, and less than 250 to the right of the first cocoon.
   expect cocoons.all(at => at.y > 260.0 or at.x > cocoons[0].x + 250.0)
-}
-
-// The lines of text in a class, which have to go down the scroll without touching.
-fn words_in(painted: [Daub], class: Str) -> List<Text> {
-  lines = painted.filter(daub => daub.is_in(class) and daub.tag == "text")
-  for at in 1..lines.size {
-    expect lines[at].outline[0].y > lines[at - 1].outline[0].y + 16.0
-  }
-
-  lines.map(line => "{line.source.cut('>').1 else ""}")
 }
 
 fn has_character(stretch: Str, character: Character) -> Bool {

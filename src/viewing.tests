@@ -234,6 +234,42 @@ pub fn daubs(svg: Str) -> List<Daub> {
   painted
 }
 
+// The strokes or the leaves of one scene's tree, in black or in pale.
+pub fn tree_daubs(painted: [Daub], scene: Int, class: Str, tag: Str) -> List<Daub> {
+  painted.filter(daub => daub.is_in("scene {scene}") and daub.is_in(class) and daub.tag == tag)
+}
+
+// The top left and the bottom right of all that's in a class.
+pub fn extent(painted: [Daub], class: Str) -> (Pixel, Pixel) {
+  points = painted.filter(daub => daub.is_in(class)).flat_map(daub => daub.outline)
+  var low = points[0], high = points[0]
+  for point in points { (low, high) = (low.min(point), high.max(point)) }
+  (low, high)
+}
+
+// The lines of text in a class, which have to go down the scroll without touching.
+pub fn words_in(painted: [Daub], class: Str) -> List<Text> {
+  lines = painted.filter(daub => daub.is_in(class) and daub.tag == "text")
+  for at in 1..lines.size {
+    expect lines[at].outline[0].y > lines[at - 1].outline[0].y + 16.0
+  }
+
+  lines.map(line => "{line.source.cut('>').1 else ""}")
+}
+
+// The SVG of each scene. The last one runs on to the end of the scroll.
+pub fn scenes(picture: Str) -> List<Str> {
+  picture.split_text("<g class='scene'>").list().last_items(5).map(it => it)
+}
+
+// The strokes and leaves in a scene's group of this class, which ends on a line of its own.
+pub fn brushwork(scene: Str, class: Str) -> List<Text> {
+  (_, some(rest)) = scene.cut_text("<g class='{class}'") else panic("the group is missing")
+  (group, _) = rest.cut_text("\n</g>")
+  tags = group.split('<').filter(tag => tag.starts_with("path") or tag.starts_with("use"))
+  tags.map(tag => "{tag.trim()}")
+}
+
 test "a daub takes its place and its ink from the groups around it" {
   [stroke, leaf] = daubs("""
     <svg fill='#111111'><defs><path d='M0 0 1 1Z'/></defs>
