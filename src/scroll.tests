@@ -2,28 +2,16 @@ import random
 import ./samples { grown, odd_rules, svg }
 import ./season { Eggs }
 import ./selling { Sale }
-import ./spelling { drawn_rule, has_leaf_on_wood, spell }
-import ./viewing { Daub, Pixel, brushwork, darkness, daubs, extent, scenes, tree_daubs, words_in }
+import ./spelling { drawn_rule, spell }
+import ./viewing { Daub, Pixel, daubs, extent, scenes, tree_daubs, words_in }
 
-test "in the SVG, black and pale are stroke for stroke the tree of a scroll with no eggs" {
-  text = each(rule.standard, "FLF[+F[-L]F]", "FF[+L][-L]L")
-  (picked, unpicked) = (svg(each(1, 600, 5000), text), svg(0, text))
-  expect picked.count("<g class='scene'>") == 5
-  for at, scene in scenes(picked) {
-    whole = scenes(unpicked)[at]
-    expect brushwork(whole, "pale").is_empty() and not brushwork(scene, "pale").is_empty()
-    expect (brushwork(scene, "black") + brushwork(scene, "pale")).sorted()
-      == brushwork(whole, "black").sorted()
+// How far down the scroll the ground is.
+pub const ground_y = ground
 
-    // What's painted first is behind.
-    expect scene.cut_text("<g class='black'").0.contains("<g class='pale'")
-  }
-}
-
-test "the SVG has the living leaves in black" {
-  leaves =
-    scenes(svg(600)).map(scene => brushwork(scene, "black").count(tag => tag.starts_with("use")))
-  expect leaves == [8, 21, 48, 69, 0]
+// Only the first scene is painted, which is far quicker than a scroll.
+pub fn first_scene(eggs: Eggs, text: Str) -> List<Daub> {
+  mulberry = grown(text)
+  daubs(scene_panel(mulberry, season.raise(eggs, mulberry), 0).painting.xml())
 }
 
 test "the title gives the eggs and the rule, and each scene has its own caption" {
@@ -61,40 +49,6 @@ test "any rule, eggs and sale make a whole scroll, with one ending" (
   expect picture.contains("class='cocoon'") != picture.contains("class='coat'")
   expect_side_by_side(picture)
   expect_child_on_top(picture)
-}
-
-// How much one stroke darkens the silk, where 1 is from white to black.
-fn strength(daub: Daub) -> F64 { piled_strength(daub) * daub.fill_opacity }
-
-// The most that such strokes can darken it, however many lie on one another.
-fn piled_strength(daub: Daub) -> F64 { (darkness(daub.fill) - darkness(silk)) * daub.group_opacity }
-
-test "the wash can be seen, but even where it piles up it's far paler than the ink" {
-  painted = daubs(svg(each(600, 5000)))
-  expect painted[0].fill == silk
-
-  for tag in ["path", "use"] {
-    expect painted.any(daub => daub.tag == tag and daub.is_in("pale"))
-  }
-
-  for daub in painted {
-    if daub.is_in("black") { expect strength(daub) > 0.55 }
-    if daub.is_in("pale") {
-      expect strength(daub) > 0.04 and piled_strength(daub) < 0.2
-      expect daub.stroke == "none" or (daub.stroke == daub.fill and daub.stroke_width < 2.0)
-    }
-  }
-}
-
-test "just the leaves picked in a scene are outlined there, and in a color of their own" {
-  (scene, picked, lost) = each((0, 1, 0), (1, 3, 3), (4, 207, 522))
-  leaves = tree_daubs(daubs(svg(600)), scene, "pale", "use")
-  expect leaves.size == lost + picked
-  expect leaves[..lost].all(leaf => leaf.stroke == "none" and leaf.fill != cinnabar)
-  for leaf in leaves[lost..] {
-    expect leaf.stroke == cinnabar and piled_strength(leaf) > 0.15
-    expect 0.7 < leaf.stroke_width * (leaf.outline[1] - leaf.outline[0]).length() / 1.15 < 2.0
-  }
 }
 
 // The title's paper ends at 450, and the brocade is 42 wide at the ends and 21 along the edges.
@@ -209,75 +163,6 @@ test "whatever the rule and the eggs, the child is high on the highest bough" (s
   expect_child_on_top(svg(rng.below(1500), text))
 }
 
-// A scroll with no eggs is no witness to this, since a slip in the painting would change it too.
-test "each scene paints every one of its own marks, in its place and in its ink" {
-  branching = rule.parse(each(rule.standard, "FLF[+F[-L]F]L"))
-  mulberry = tree.grow(branching)
-  year = season.raise(each(0, 600), mulberry)
-  painted = daubs(paint(branching, mulberry, year))
-  for scene in 0..scene_count {
-    (inked, view) = (ink.divide(mulberry, year, scene), View.of(mulberry, scene))
-
-    // The trunk and its three roots come first. It joins the ground to the crown.
-    black_wood = tree_daubs(painted, scene, "black", "path")
-    (trunk, foot) = (black_wood[0], black_wood[0].origin)
-    fork = foot - vec2(0.0, view.trunk * view.scale)
-    expect foot.y == ground and fork.y < ground - 20.0
-    expect trunk.distance_to(foot) < 17.0 and trunk.distance_to(fork) < 9.0
-
-    // The leaves just picked are painted over the rest of the wash.
-    pale = inked.pale.sorted_by(mark => {
-      mark.source is some(leaf)
-        and leaf.scene == scene
-        and year.stages[scene].fates[leaf.index] is :picked
-    })
-
-    for (class, marks, skipped) in [("black", inked.black, 4), ("pale", pale, 0)] {
-      in_order = tree_daubs(painted, scene, class, "path")[skipped..]
-        + tree_daubs(painted, scene, class, "use")
-      expect in_order.size == marks.size
-      for at, mark in marks { expect_to_show(in_order[at], mark, fork, view.scale) }
-    }
-  }
-}
-
-fn expect_to_show(daub: Daub, mark: tree.Mark, fork: Pixel, scale: F64) {
-  match mark.shape {
-    :limb(limb) => {
-      // The ends are rounded, so each is less than half a trunk's width inside the edge.
-      for end in [limb.from, limb.to] {
-        expect daub.distance_to(fork + vec2(end.x, -end.y) * scale) < 9.0
-      }
-
-      expect daub.area() > 0.1 * (limb.to - limb.from).length() * scale
-    }
-    :leaf(leaf) => {
-      [stalk, tip] = daub.outline else panic("a leaf has two ends")
-      expect (stalk - fork - vec2(leaf.at.x, -leaf.at.y) * scale).length() < 0.02
-      expect 10.0 < (tip - stalk).length() < 45.0
-      expect (tip - stalk).dot(vec2(leaf.heading.sin(), -leaf.heading.cos())) > 0.0
-    }
-  }
-}
-
-test "for a rash household, early pickings look harmless, but a huge ghost ends up over a few strokes" {
-  painted = daubs(svg(1000))
-  [first_black, first_pale, last_black, last_pale] = [
-    (0, "black"),
-    (0, "pale"),
-    (4, "black"),
-    (4, "pale"),
-  ].map(
-    ((scene, class)) => painted.count(daub => daub.is_in("scene {scene}") and daub.is_in(class))
-  ) else panic("there are four counts")
-  expect first_black > 10 * first_pale and last_pale > 5 * last_black
-
-  (sapling, ghost) =
-    (painted.filter(daub => daub.is_in("scene 0")), painted.filter(daub => daub.is_in("scene 4")))
-  expect extent(ghost, "pale").0.y < 100.0 and extent(sapling, "black").0.y > 400.0
-  expect extent(ghost, "pale").0.y < extent(ghost, "black").0.y - 100.0
-}
-
 // A viewer shows nothing at all for a name that it can't find.
 test "every shape and paint that's referred to is defined, once" {
   picture = svg(each(600, 800))
@@ -356,103 +241,6 @@ test "the family is at the tree in every scene, and holds green leaves just if i
     // The hatchlings' one leaf has gone straight to their tray.
     has_heap = in_scene.any(daub => daub.tag == "use" and daub.fill == brush.leaf_green)
     expect has_heap == (0 < scene < first_unpicked)
-  }
-}
-
-test "three leaves in a row are painted as three, and the picked one isn't under a living one" {
-  sapling = scenes(svg(600, "FLLL"))[0]
-  expect sapling.contains("1 leaf picked, 8 left")
-
-  [black_leaves, pale_leaves] = ["black", "pale"].map(class => {
-    Set.of(brushwork(sapling, class).filter(tag => tag.starts_with("use")))
-  }) else panic("there are two inks")
-
-  expect (black_leaves.size, pale_leaves.size) == (8, 1) and not black_leaves.has_any(pale_leaves)
-}
-
-// Leaves on one tip point at least a turn apart, or share the circle evenly if they're too many for
-// that. A scroll with no eggs paints them all, in the tree's order, and others have the same
-// strokes.
-fn expect_no_leaf_to_hide_another(text: Str) {
-  crowns = grown(text).crowns
-  painted = daubs(svg(0, text))
-  for scene, crown in crowns {
-    var tips = Map<(u64, u64), List<F64>>()
-    for index, daub in tree_daubs(painted, scene, "black", "use") {
-      (at, way) = (crown.leaves[index].at, daub.outline[1] - daub.outline[0])
-      tips.get_or_insert((at.x.bits(), at.y.bits()), []).push(way.y.atan2(way.x).to_degrees())
-    }
-
-    for _, angles in tips {
-      var around = angles.sorted_by(angle => angle)
-      around.push(around[0] + 360.0)
-
-      // The SVG gives angles to a hundredth of a degree.
-      least = min(24.0, 360.0 / F64(angles.size)) - 0.02
-      for at in 1..around.size { expect around[at] - around[at - 1] > least }
-    }
-  }
-}
-
-test "whatever the rule, no leaf hides another on its tip" (
-  before: List<rule.Step>,
-  after: List<rule.Step>,
-) {
-  set_time_limit(120s)
-  expect_no_leaf_to_hide_another("{spell(before)}F{spell(after)}") catch :too_long | :no_leaves
-      | :too_many_leaves {
-    return
-  }
-}
-
-test "no leaf hides another where they come full circle, meet from two shoots, or share one tip" {
-  set_time_limit(120s)
-  expect_no_leaf_to_hide_another(
-    each(rule.standard, "FL{"+".repeat(15)}L", "[+L]F[+L][-L]", "LLLLF", "LLL+++++++FL")
-  )
-}
-
-// Only the first scene is painted, which is far quicker than a scroll.
-fn first_scene(eggs: Eggs, text: Str) -> List<Daub> {
-  mulberry = grown(text)
-  daubs(scene_panel(mulberry, season.raise(eggs, mulberry), 0).painting.xml())
-}
-
-fn expect_picking_to_show(eggs: Eggs, text: Str) {
-  (painted, blade) = (first_scene(eggs, text), viewing.blade_in(portrait.leaf_shape.xml()))
-  black_leaves = tree_daubs(painted, 0, "black", "use")
-  picked = tree_daubs(painted, 0, "picked", "use")
-  clearest = picked.map(leaf => leaf.share_clear_of(black_leaves, blade)).max()
-  expect (clearest else panic("nothing was picked")) >= 0.5
-}
-
-test "black leaves don't hide the first scene's picking" {
-  expect_picking_to_show(300, each(rule.standard, "FF[+L][-L]L", "F[+L][-L]L"))
-}
-
-test "the first picking shows where leaves crowd one tip, or all stand within a leaf's length" {
-  crowd = each("FLLLL", "LLLFL", "LLL+++++++FL", "L+F+L+FL+F+L")
-  expect_picking_to_show(1, "{crowd}[{"F".repeat(each(0, 8, 40))}]")
-}
-
-test "the first scene's picked leaf turns clear of the boughs and the trunk" {
-  text = each("[[[F[+F-FF[F]]F]FL[LF]]]", "++++[++L]+++F++++++FL+++++++F+FF+++++++++[+]")
-  (painted, blade) = (first_scene(1, text), viewing.blade_in(portrait.leaf_shape.xml()))
-  at = painted.find_where(daub => daub.is_in("picked")) else panic("nothing was picked")
-  expect painted[at].share_clear_of(painted[at + 1..], blade) >= 0.5
-}
-
-test "whatever the rule, if a leaf stands on its wood, the first scene's picking can be seen" (
-  seed: u32,
-) {
-  set_time_limit(120s)
-  var rng = random.new(seed)
-  for _ in 0..4 {
-    text = drawn_rule(edit rng)
-    if not has_leaf_on_wood(rule.parse(text).steps) { continue }
-
-    // One leaf is picked for the first of these, and up to all of them for the second.
-    for eggs in [1, 1 + rng.below(16_000)] { expect_picking_to_show(eggs, text) }
   }
 }
 
