@@ -1,9 +1,9 @@
-import random
 import ./samples { grown, odd_rules, svg }
 import ./season { Eggs }
+import ./seating { expect_child_on_top }
 import ./selling { Sale }
-import ./spelling { drawn_rule, spell }
-import ./viewing { Daub, Pixel, daubs, extent, scenes, tree_daubs, words_in }
+import ./spelling { spell }
+import ./viewing { Daub, daubs, extent, scenes, words_in }
 
 // How far down the scroll the ground is.
 pub const ground_y = ground
@@ -21,21 +21,10 @@ test "the title gives the eggs and the rule, and each scene has its own caption"
   expect scenes(picture)[1].contains("6 leaves picked, 22 left, 4 never grew")
 }
 
-test "the child holds the last leaf just if the tree is stripped in the last scene" {
-  (eggs, count) = each((300, 0), (600, 1), (2000, 0))
-  (last, _) = scenes(svg(eggs))[4].cut_text("<g class='ending'>")
-  expect last.count("class='child'") == 1 and last.count("class='last-leaf'") == count
-}
-
 test "the scroll ends in every cocoon that was spun, or else in three coats" {
   (eggs, cocoons, coats) = each((1, 1, 0), (240, 240, 0), (600, 331, 0), (601, 0, 3), (0, 0, 3))
   picture = svg(eggs)
   expect (picture.count("class='cocoon'"), picture.count("class='coat'")) == (cocoons, coats)
-}
-
-test "no green leaf is in a basket or a tray, in a scene where none was picked" {
-  (eggs, first_unpicked) = each((0, 0), (1000, 4), (5000, 2))
-  for scene in scenes(svg(eggs))[first_unpicked..] { expect not scene.contains(brush.leaf_green) }
 }
 
 test "any rule, eggs and sale make a whole scroll, with one ending" (
@@ -52,7 +41,7 @@ test "any rule, eggs and sale make a whole scroll, with one ending" (
 }
 
 // The title's paper ends at 450, and the brocade is 42 wide at the ends and 21 along the edges.
-fn expect_side_by_side(picture: Str) {
+pub fn expect_side_by_side(picture: Str) {
   painted = daubs(picture)
   (wide, high) = (viewing.measure(picture, "width"), viewing.measure(picture, "height"))
   (some(width), some(full_height)) = (wide, high) else panic("a scroll has a size")
@@ -83,84 +72,6 @@ test "the scenes of an odd tree stand side by side, inside the brocade" {
 
 test "a large harvest stands beside the scenes, inside the brocade" {
   expect_side_by_side(svg(1800, "F[++L]F[--L]F[+L]-L"))
-}
-
-// A point down the middle of a stroke, and the stroke's width there.
-data Place { at: Pixel, width: F64, is_joint: Bool }
-
-// A stroke's outline has two corners for each rounded end, and between them a pair for each point
-// of its spine. This gives those points, from its end back to its start.
-fn places_on(stroke: Daub) -> List<Place> {
-  (corners, half) = (stroke.outline, stroke.outline.size / 2)
-  List.filled_by(half - 2, back => {
-    (near, far) = (corners[half - 1 - back], corners[half + 2 + back])
-    Place { at: near.mix(far, 0.5), width: (near - far).length(), is_joint: back == 0 }
-  })
-}
-
-// The places from the end of one stroke down to the top of the trunk, which is the first stroke.
-// Each of the others comes after the one that it stands on.
-fn bough_under(wood: [List<Place>], top: Int) -> List<Place> {
-  var bough = List<Place>(), at = top
-  while at > 0 {
-    bough.extend(wood[at])
-    base = bough[bough.size - 1].at
-    at = wood[..at].find_min_by(stroke => (stroke[0].at - base).length()) else panic("no trunk")
-  }
-
-  bough + [wood[0][0]]
-}
-
-// The seat is the bough's highest stout joint, or if none is above `halfway`, its stoutest place
-// that is. The brush wavers, so a joint from 2.6 to 3 wide may count as stout or not.
-fn is_best_seat(seat: Pixel, bough: [Place], halfway: F64) -> Bool {
-  here = bough.filter(place => (place.at - seat).length() < 0.05)
-  stout = bough.filter(place => place.is_joint and place.width > 3.0)
-  high_enough = bough.filter(place => place.at.y < halfway - 1.0)
-  is_highest_stout_joint = here.any(place => place.is_joint and place.width > 2.6)
-    and stout.all(joint => joint.at.y > seat.y - 0.05)
-  is_stoutest_place = not high_enough.any(place => stout.has(place))
-    and here.any(place => high_enough.all(other => other.width < place.width + 0.05))
-
-  is_highest_stout_joint or is_stoutest_place
-}
-
-// The child sits on the bough that reaches highest, at least halfway up the living wood.
-fn expect_child_on_top(picture: Str) {
-  painted = daubs(picture)
-  child = painted.filter(daub => daub.is_in("scene 4") and daub.is_in("child"))
-  seat = child[0].origin
-  expect child.any(daub => daub.distance_to(seat) < 2.0)
-    and extent(child, "child").1.y < ground - 5.0
-
-  strokes = tree_daubs(painted, 4, "black", "path")
-  halfway = (ground + extent(strokes, "black").0.y) / 2.0
-  expect seat.y < halfway + 0.02
-
-  // Two boughs may reach the same height, as nearly as the SVG tells.
-  wood = strokes.map(stroke => places_on(stroke))
-  top = wood.map(stroke => stroke[0].at.y).min() else panic("there's a trunk")
-  highest = List.filled_by(wood.size, at => at).filter(at => wood[at][0].at.y < top + 0.05)
-  expect highest.any(at => is_best_seat(seat, bough_under(wood, at), halfway))
-}
-
-test "the child is on the highest living bough, and never on a lost one" {
-  expect_child_on_top(svg(each(0, 300, 600, 800, 2000, 9000)))
-}
-
-test "the child is on the highest living bough of an odd tree" {
-  expect_child_on_top(svg(each(0, 600, 20_000), each(odd_rules)))
-}
-
-test "the child isn't under the whole crown, where all the stout joints are low" {
-  expect_child_on_top(svg(300, each("F[+L]+F[+L]+F-L", "F[+L][-L]L")))
-}
-
-test "whatever the rule and the eggs, the child is high on the highest bough" (seed: u32) {
-  set_time_limit(120s)
-  var rng = random.new(seed)
-  text = drawn_rule(edit rng)
-  expect_child_on_top(svg(rng.below(1500), text))
 }
 
 // A viewer shows nothing at all for a name that it can't find.
@@ -227,61 +138,6 @@ test "the ending's words and its character go with its picture" {
   words = words_in(daubs(picture), "ending")
   expect words.size == 4 and words[0] == title and words[2] == tally
   expect has_character(picture, character)
-}
-
-test "the family is at the tree in every scene, and holds green leaves just if it picked some" {
-  (eggs, first_unpicked) = each((300, 5), (1000, 4), (5000, 2))
-  painted = daubs(svg(eggs))
-  for scene in 0..scene_count {
-    foot = tree_daubs(painted, scene, "black", "path")[0].origin
-    in_scene = painted.filter(daub => daub.is_in("scene {scene}"))
-    parents = in_scene.filter(daub => daub.is_in("mother") or daub.is_in("father"))
-    expect parents.any(daub => (daub.origin.x - foot.x).abs() < 70.0)
-
-    // The hatchlings' one leaf has gone straight to their tray.
-    has_heap = in_scene.any(daub => daub.tag == "use" and daub.fill == brush.leaf_green)
-    expect has_heap == (0 < scene < first_unpicked)
-  }
-}
-
-test "a neighbor carries trays of worms away, just in the scene of the sale" {
-  scene = each(1..5)
-  picture = svg(600, sale: Sale { scene, count: each(1, 600) })
-  painted = daubs(picture)
-  neighbor = painted.filter(daub => daub.is_in("neighbor"))
-  expect neighbor.all(daub => daub.is_in("scene {scene}"))
-  expect ["hat", "tray", "worms"].all(class => neighbor.any(daub => daub.is_in(class)))
-  expect painted.count(daub => daub.is_in("hat")) == 1
-  expect words_in(painted, "scene {scene}")[4].contains(" sold for ")
-  expect_side_by_side(picture)
-
-  // He stands clear of the whole family.
-  in_scene = painted.filter(daub => daub.is_in("scene {scene}"))
-  expect extent(neighbor, "neighbor").1.x + 80.0 < extent(in_scene, "grandmother").0.x
-}
-
-test "there's no neighbor without a sale, and offering dead worms changes nothing" {
-  expect not svg(5000).contains("class='neighbor'")
-  expect svg(5000, sale: Sale { scene: 3, count: 10 }) == svg(5000)
-}
-
-test "once every worm is sold, no green leaf is seen" {
-  for scene in scenes(svg(600, sale: Sale { scene: 2, count: 600 }))[2..] {
-    expect not scene.contains(brush.leaf_green)
-  }
-}
-
-test "the parents stand idle on the ground just if the last scene has no worms to feed" {
-  (eggs, sold, is_idle) =
-    each((5000, 0, true), (0, 0, true), (600, 600, true), (600, 599, false), (1000, 0, false))
-  picture = svg(eggs, sale: if sold > 0 { Sale { scene: 4, count: sold } } else { none })
-  last = daubs(picture).filter(daub => daub.is_in("scene 4"))
-  expect (extent(last, "father").1.y > ground) == is_idle
-
-  // With her arms down, she's no wider than her skirt.
-  (top_left, bottom_right) = extent(last, "mother")
-  expect bottom_right.y > ground and (bottom_right.x - top_left.x < 28.0) == is_idle
-  expect_child_on_top(picture)
 }
 
 test "a deposit isn't painted among the cocoons, and changes nothing before the ending" {
