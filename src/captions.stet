@@ -24,7 +24,7 @@ table usual_verse(scene: Scene) -> Str {
 }
 
 fn verse(stage: Stage, scene: Scene) -> Str {
-  if stage.kept() == 0 {
+  if stage.unsold() == 0 {
     "The house is quiet."
   } else if stage.picked() == 0 {
     "They lift their heads, and nothing comes."

@@ -40,7 +40,7 @@ const stooping = Pose {
 pub fn paint(stage: Stage, scene: Scene, yard: Yard) -> List<Html> {
   has_leaves = stage.picked() > 0
   outdoors = match scene {
-    4 if stage.kept() == 0 => parents_idle(yard) + [child_aloft(stage, yard)]
+    4 if stage.unsold() == 0 => parents_idle(yard) + [child_aloft(stage, yard)]
     4 => parents_searching(stage, yard) + [child_aloft(stage, yard)]
     _ if not has_leaves => empty_handed(yard)
     0 | 1 => with_hook(scene, yard)
@@ -79,7 +79,7 @@ fn neighbor(scene: Scene, at: Point) -> Html {
 
 // She tends the worms, and mourns any that starve, or an empty house.
 fn grandmother(stage: Stage, scene: Scene, at: Point) -> Html {
-  if stage.starved() > 0 or stage.kept() == 0 {
+  if stage.starved() > 0 or stage.unsold() == 0 {
     figures.paint(:grandmother, at, :left, grieving)
   } else if scene == 0 {
     feather = outlined([(21, -33), (29, -31), (37, -22), (27, -26), (21, -33)], white)

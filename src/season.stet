@@ -56,10 +56,10 @@ pub proof fn hunger_outgrows(mulberry: Tree, scene: Scene) {
 // others starved. `fates` is the tree after the picking, leaf by leaf.
 pub data Stage { worms: Int, sold: Deal, fed: Int, fates: List<Fate> }
 
-// The worms that there were to feed.
-pub fn Stage.kept(self) -> Int { @worms - @sold.worms }
+// The worms that there were to feed, after any sale.
+pub fn Stage.unsold(self) -> Int { @worms - @sold.worms }
 
-pub fn Stage.starved(self) -> Int { @kept() - @fed }
+pub fn Stage.starved(self) -> Int { @unsold() - @fed }
 
 pub fn Stage.picked(self) -> Int { count(@fates, :picked) }
 
