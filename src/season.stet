@@ -1,5 +1,5 @@
 // A silkworm season. At each stage the family may sell, then picks and feeds, and the tree grows.
-part proofs/season
+part money, proofs/season
 
 import ./picking { Fate, count }
 import ./rule
@@ -9,33 +9,6 @@ import ./tree { Scene, Tree, scene_count }
 pub const bites_per_leaf = 1000
 
 pub type Eggs = Int where it >= 0, "can't be negative"
-
-// Cocoons of last year's silk, paid on the day that the eggs are bought.
-pub type Deposit = Int where it >= 0
-
-// The eggs cost a cocoon for every two.
-pub fn price(eggs: Int) -> Int { eggs.ceil_div(2) }
-
-// Reads plain digits, up to the price of the eggs.
-pub fn parse_deposit(digits: Str, eggs: Eggs) -> Deposit? {
-  claim if digits.parse_digits(10) is some(number) and 2 * number <= eggs + 1 {
-    result == number
-  } else {
-    result is none
-  }
-
-  deposit = try digits.parse_digits(10)
-  if deposit <= price(eggs) { deposit } else { none }
-}
-
-// What's still owed after the deposit and any sale. A sale can clear the debt, but if it's worth
-// more than that, nothing is paid back.
-pub fn owed(eggs: Int, deposit: Deposit, earnings: Int) -> Int {
-  max(price(eggs) - deposit - earnings, 0)
-}
-
-// A household that spins nothing loses its coats, even if it owes nothing.
-pub fn keeps_coats(cocoons: Int, debt: Int) -> Bool { cocoons > 0 and cocoons >= debt }
 
 // The bites that one worm needs at each stage.
 pub const appetites: [Int; scene_count] = [1, 5, 25, 125, 625]
@@ -237,48 +210,5 @@ pub proof fn costs_add_up(eggs: Eggs, mulberry: Tree, sale: Sale?, deposit: Depo
     cost_is_the_fall_in_prospect(year, mulberry, sale, 2)
     cost_is_the_fall_in_prospect(year, mulberry, sale, 3)
     cost_is_the_fall_in_prospect(year, mulberry, sale, 4)
-  }
-}
-
-// The cocoons that the sale was worth.
-pub fn Season.earnings(self) -> Int { @stages.sum(stage => stage.sold.cocoons) }
-
-pub fn Season.debt(self) -> Int {
-  claim result >= 0
-  claim if @eggs() >= 0 { result == max((@eggs() + 1) / 2 - @deposit - @earnings(), 0) }
-
-  owed(@eggs(), @deposit, @earnings())
-}
-
-pub type Ending = cocoons | pawned_coats
-
-pub fn Season.ending(self) -> Ending {
-  claim (result is :cocoons)
-    == (@cocoons() > 0 and 2 * (@cocoons() + @earnings() + @deposit) >= @eggs())
-
-  // A household that brought all its worms through never loses its coats.
-  claim if @cocoons() == @eggs() and @eggs() > 0 { result is :cocoons }
-
-  if keeps_coats(@cocoons(), @debt()) { :cocoons } else { :pawned_coats }
-}
-
-// With the same sale, or none, a larger deposit spins the same cocoons, never adds to the debt, and
-// never costs the coats.
-pub proof fn paying_more_never_hurts(
-  eggs: Eggs,
-  mulberry: Tree,
-  sale: Sale?,
-  less: Deposit,
-  more: Deposit,
-) {
-  require less <= more <= price(eggs)
-
-  claim if raise(eggs, mulberry, sale, less) returns poorer {
-    if raise(eggs, mulberry, sale, more) returns richer {
-      richer.cocoons() == poorer.cocoons()
-        and richer.earnings() == poorer.earnings()
-        and richer.debt() <= poorer.debt()
-        and if poorer.ending() is :cocoons { richer.ending() is :cocoons }
-    }
   }
 }

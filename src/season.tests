@@ -4,6 +4,8 @@ fn pickings(season: Season) -> List<Int> { season.stages.map(stage => stage.pick
 
 fn survivors(season: Season) -> List<Int> { season.stages.map(stage => stage.fed) }
 
+// ## The feeding
+
 test "a careful household feeds every worm, and leaves are left over" {
   // The tree bears 9, 24, 66, 174 and 408 leaves.
   season = standard_season(300)
@@ -27,12 +29,6 @@ test "a tree that's stripped early bears nothing more, and no worm spins" {
   expect season.ending() == :pawned_coats
 }
 
-test "one egg too many pawns the coats" {
-  // The 601st egg costs one more leaf at each middle stage, so the last has 168 in place of 207.
-  expect standard_season(600).cocoons() == 331 and standard_season(600).ending() == :cocoons
-  expect standard_season(601).cocoons() == 268 and standard_season(601).ending() == :pawned_coats
-}
-
 test "with no eggs nothing is picked, and there's no silk" {
   season = standard_season(0)
   expect pickings(season) == [0, 0, 0, 0, 0]
@@ -43,6 +39,32 @@ test "the most eggs that can be counted strip the sapling" {
   season = standard_season(Int.max_value())
   expect survivors(season) == [9000, 0, 0, 0, 0]
   expect season.debt() == 1 << 62 and season.ending() == :pawned_coats
+}
+
+// How far the leaves with this fate are from the top of the trunk, on average.
+fn mean_distance(leaves: [tree.Leaf], fates: [Fate], wanted: Fate) -> F64 {
+  var total = 0.0
+  for index, leaf in leaves {
+    if fates[index] == wanted { total += leaf.at.length() }
+  }
+
+  total / F64(count(fates, wanted))
+}
+
+test "the family picks the outer leaves and leaves the inner, until the last stage" {
+  mulberry = grown(each(rule.standard, "F[+FL][-FL]FL", "F[++L]F[--L]F[+L]-L"))
+  scene = each(0..5)
+  (leaves, fates) = (mulberry.crowns[scene].leaves, raise(300, mulberry).stages[scene].fates)
+  (picked, left) = (mean_distance(leaves, fates, :picked), mean_distance(leaves, fates, :hanging))
+  expect if scene < 4 { picked > left } else { picked < left }
+}
+
+// ## The money
+
+test "one egg too many pawns the coats" {
+  // The 601st egg costs one more leaf at each middle stage, so the last has 168 in place of 207.
+  expect standard_season(600).cocoons() == 331 and standard_season(600).ending() == :cocoons
+  expect standard_season(601).cocoons() == 268 and standard_season(601).ending() == :pawned_coats
 }
 
 test "sold worms eat nothing more, so a sale can save the coats" {
@@ -86,22 +108,4 @@ test "a deposit is plain digits, from 0 up to the price of the eggs" {
   expect parse_deposit("9".repeat(40), Int.max_value()) is none
   expect parse_deposit(each("", "-0", "+1", " 1", "1 ", "1.0", "1,000", "1_0", "1e2", "٣"), 9000)
     is none
-}
-
-// How far the leaves with this fate are from the top of the trunk, on average.
-fn mean_distance(leaves: [tree.Leaf], fates: [Fate], wanted: Fate) -> F64 {
-  var total = 0.0
-  for index, leaf in leaves {
-    if fates[index] == wanted { total += leaf.at.length() }
-  }
-
-  total / F64(count(fates, wanted))
-}
-
-test "the family picks the outer leaves and leaves the inner, until the last stage" {
-  mulberry = grown(each(rule.standard, "F[+FL][-FL]FL", "F[++L]F[--L]F[+L]-L"))
-  scene = each(0..5)
-  (leaves, fates) = (mulberry.crowns[scene].leaves, raise(300, mulberry).stages[scene].fates)
-  (picked, left) = (mean_distance(leaves, fates, :picked), mean_distance(leaves, fates, :hanging))
-  expect if scene < 4 { picked > left } else { picked < left }
 }
