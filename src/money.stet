@@ -50,6 +50,17 @@ pub fn Season.ending(self) -> Ending {
   if keeps_coats(@cocoons(), @debt()) { :cocoons } else { :pawned_coats }
 }
 
+// No sale earns more than the eggs cost.
+pub proof fn no_sale_beats_the_price(eggs: Eggs, mulberry: Tree, sale: Sale?, deposit: Deposit) {
+  require deposit <= price(eggs)
+
+  claim if raise(eggs, mulberry, sale, deposit) returns year { year.earnings() <= price(eggs) }
+
+  if raise(eggs, mulberry, sale, deposit) returns year {
+    a_cocoon_takes_two_worms(year, mulberry, sale, scene_count - 1)
+  }
+}
+
 // With the same sale, or none, a larger deposit spins the same cocoons, never adds to the debt, and
 // never costs the coats.
 pub proof fn paying_more_never_hurts(

@@ -13,6 +13,11 @@ pub type Eggs = Int where it >= 0, "can't be negative"
 // The bites that one worm needs at each stage.
 pub const appetites: [Int; scene_count] = [1, 5, 25, 125, 625]
 
+// The bites that one worm eats before it spins.
+const bites_per_life = 781
+
+claim bites_per_life == appetites.sum()
+
 // Hunger grows faster than any tree.
 claim every scene in 1..scene_count { appetites[scene] > rule.max_leaves * appetites[scene - 1] }
 
@@ -106,13 +111,19 @@ pub spec fn Season.is_counted(self, scene: Scene, mulberry: Tree, sale: Sale?) -
   stage.sold.is_as_agreed(sale, scene, stage.worms) and stage.ate_from(hanging, scene)
 }
 
+// The claims here say how each stage goes. What follows for the whole season is in the proofs at
+// the end of this file, and in money.stet.
 pub fn raise(eggs: Eggs, mulberry: Tree, sale: Sale? = none, deposit: Deposit = 0) -> Season
     uses nothing {
   require deposit <= price(eggs)
 
+  // It starts from what it was given, and the worms that are fed at the last stage spin.
   claim result.deposit == deposit
   claim result.stages[0].worms == eggs and result.was_raised_on(mulberry)
   claim result.eggs() == eggs and result.cocoons() == result.stages[scene_count - 1].fed
+
+  // Each stage sells what was agreed, and feeds as many of the rest as its leaves can.
+  claim every scene in 0..scene_count { result.is_counted(scene, mulberry, sale) }
   claim every scene in 0..scene_count {
     is_fed_from_the_tree(result.stages[scene], appetites[scene])
       and wastes_nothing(result.stages[scene], appetites[scene])
@@ -123,24 +134,11 @@ pub fn raise(eggs: Eggs, mulberry: Tree, sale: Sale? = none, deposit: Deposit = 
     is_picked_in_order(result.stages[scene], picking.ranks(mulberry.crowns[scene].leaves, scene))
   }
 
-  claim every scene in 0..scene_count { result.is_counted(scene, mulberry, sale) }
-
-  // No silk comes from nothing: a cocoon takes an egg, and a whole life's meals from the tree.
-  claim 0 <= result.cocoons() <= eggs
-  claim every stage in result.stages { result.cocoons() <= stage.fed }
-  claim result.cocoons() * 781 <= bites_per_leaf * result.stages.sum(stage => stage.picked())
-
-  // Every egg is sold, starved or spun, and no sale earns more than the eggs cost.
-  claim every stage in result.stages { stage.sold.worms >= 0 and stage.starved() >= 0 }
-  claim result.stages.sum(stage => stage.sold.worms + stage.starved()) + result.cocoons() == eggs
-  claim result.earnings() <= price(eggs)
-
   first = feed(eggs, sale, List.filled(mulberry.crowns[0].leaves.size, :hanging), mulberry, 0)
   second = next_stage(first, sale, mulberry, 1)
   third = next_stage(second, sale, mulberry, 2)
   fourth = next_stage(third, sale, mulberry, 3)
   fifth = next_stage(fourth, sale, mulberry, 4)
-  proof silk_takes_five_meals([first, second, third, fourth, fifth])
   Season { stages: [first, second, third, fourth, fifth], deposit }
 }
 
@@ -193,6 +191,35 @@ pub fn Season.cocoons(self) -> Int { @stages[scene_count - 1].fed }
 // scene's leaves would have grown into an equal share of them.
 pub fn Season.cost(self, scene: Scene) -> Int {
   @stages[scene].picked() * (@stages[scene_count - 1].fates.size / @stages[scene].fates.size)
+}
+
+// Every egg is sold, starved or spun, so there are never more cocoons than eggs.
+pub proof fn eggs_add_up(eggs: Eggs, mulberry: Tree, sale: Sale?, deposit: Deposit) {
+  require deposit <= price(eggs)
+
+  claim if raise(eggs, mulberry, sale, deposit) returns year {
+    year.cocoons() >= 0
+      and every stage in year.stages { stage.sold.worms >= 0 and stage.starved() >= 0 }
+      and year.stages.sum(stage => stage.sold.worms + stage.starved()) + year.cocoons() == eggs
+  }
+
+  if raise(eggs, mulberry, sale, deposit) returns year {
+    worms_are_passed_on(year, mulberry, scene_count - 1)
+  }
+}
+
+// No silk comes from nothing: a cocoon takes a worm that was fed at every stage, and a whole life's
+// meals from the tree.
+pub proof fn silk_comes_from_leaves(eggs: Eggs, mulberry: Tree, sale: Sale?, deposit: Deposit) {
+  require deposit <= price(eggs)
+
+  claim if raise(eggs, mulberry, sale, deposit) returns year {
+    every stage in year.stages { year.cocoons() <= stage.fed }
+      and year.cocoons() * bites_per_life
+        <= bites_per_leaf * year.stages.sum(stage => stage.picked())
+  }
+
+  if raise(eggs, mulberry, sale, deposit) returns year { silk_takes_five_meals(year.stages) }
 }
 
 // The five costs and the leaves left at the end make up the unpicked tree's last leaves.

@@ -1,4 +1,4 @@
-// Why the costs and the meals add up.
+// Why the costs, the meals, the worms and the earnings add up.
 part of season
 
 proof fn divides_evenly(part: Int, times: Int, whole: Int) {
@@ -54,7 +54,34 @@ proof fn silk_takes_five_meals(stages: [Stage]) {
     stages[4].fed <= stage.fed and is_fed_from_the_tree(stage, appetites[scene])
   }
 
-  claim stages[4].fed * 781 <= bites_per_leaf * stages.sum(stage => stage.picked())
+  claim stages[4].fed * bites_per_life <= bites_per_leaf * stages.sum(stage => stage.picked())
 
   prove stages == [stages[0], stages[1], stages[2], stages[3], stages[4]]
+}
+
+// Up to any scene, the worms that weren't sold or starved are those that it fed.
+proof fn worms_are_passed_on(year: Season, mulberry: Tree, scene: Scene) {
+  require year.was_raised_on(mulberry)
+  decreases scene
+
+  claim year.stages[..scene + 1].sum(stage => stage.worms - stage.fed) + year.stages[scene].fed
+    == year.stages[0].worms
+
+  if scene > 0 { worms_are_passed_on(year, mulberry, scene - 1) }
+}
+
+// Up to any scene, each cocoon that was earned took at least two of the worms that are gone.
+proof fn a_cocoon_takes_two_worms(year: Season, mulberry: Tree, sale: Sale?, scene: Scene) {
+  require year.was_raised_on(mulberry)
+  require every each in 0..scene_count {
+    year.is_counted(each, mulberry, sale)
+      and is_fed_from_the_tree(year.stages[each], appetites[each])
+  }
+
+  decreases scene
+
+  claim 2 * year.stages[..scene + 1].sum(stage => stage.sold.cocoons) + year.stages[scene].fed
+    <= year.stages[0].worms
+
+  if scene > 0 { a_cocoon_takes_two_worms(year, mulberry, sale, scene - 1) }
 }
