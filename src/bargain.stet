@@ -17,11 +17,11 @@ pub fn best(eggs: Eggs, mulberry: Tree, deposit: Deposit = 0) -> Sale? uses noth
   var chosen: Sale? = none, to_beat = trial(eggs, mulberry, deposit, none)
   for count in 1..hatchlings + 1 {
     invariant to_beat.follows_from(eggs, mulberry, deposit, chosen)
-      and leads(eggs, mulberry, deposit, chosen, count, 1)
+      and is_best_so_far(eggs, mulberry, deposit, chosen, count, 1)
 
     for scene in 1..scene_count {
       invariant to_beat.follows_from(eggs, mulberry, deposit, chosen)
-        and leads(eggs, mulberry, deposit, chosen, count, scene)
+        and is_best_so_far(eggs, mulberry, deposit, chosen, count, scene)
 
       sale = Sale { scene, count }
       offered = trial(eggs, mulberry, deposit, sale)
@@ -56,7 +56,7 @@ pub proof fn nothing_beats_the_best(eggs: Eggs, mulberry: Tree, deposit: Deposit
       if season.raise(eggs, mulberry, other, deposit) returns theirs {
         lead = (ours.cocoons() - ours.debt()) - (theirs.cocoons() - theirs.debt())
         wins_tie = if ours.ending() == theirs.ending() {
-          place(chosen) <= place(other)
+          tie_order(chosen) <= tie_order(other)
         } else {
           ours.ending() is :cocoons
         }
@@ -66,11 +66,11 @@ pub proof fn nothing_beats_the_best(eggs: Eggs, mulberry: Tree, deposit: Deposit
     }
   }
 
-  worth_is_real(eggs, mulberry, deposit, other)
-  saving_is_real(eggs, mulberry, deposit, other)
+  forecast_margin_is_real(eggs, mulberry, deposit, other)
+  forecast_coats_are_real(eggs, mulberry, deposit, other)
   if best(eggs, mulberry, deposit) returns chosen {
-    worth_is_real(eggs, mulberry, deposit, chosen)
-    saving_is_real(eggs, mulberry, deposit, chosen)
+    forecast_margin_is_real(eggs, mulberry, deposit, chosen)
+    forecast_coats_are_real(eggs, mulberry, deposit, chosen)
     prove is_preferred(eggs, mulberry, deposit, chosen, other)
   }
 }
@@ -90,19 +90,25 @@ pub proof fn the_best_keeps_the_coats(eggs: Eggs, mulberry: Tree, deposit: Depos
   nothing_beats_the_best(eggs, mulberry, deposit, other)
 }
 
-// Whether the coats would be kept after this sale.
-pub spec fn saves_coats(eggs: Eggs, mulberry: Tree, deposit: Deposit, sale: Sale?) -> Bool {
+// Whether the holdings would keep the coats after this sale. This works the season out from its
+// start, while `season.keeps_coats` judges cocoons and a debt that are already known.
+pub spec fn forecast_keeps_coats(
+  eggs: Eggs,
+  mulberry: Tree,
+  deposit: Deposit,
+  sale: Sale?,
+) -> Bool {
   opaque
   held = holdings(eggs, mulberry, sale, scene_count)
   held.worms > 0 and held.worms >= eggs.ceil_div(2) - deposit - held.earnings
 }
 
 // That's how the season that's really raised would end.
-pub proof fn saving_is_real(eggs: Eggs, mulberry: Tree, deposit: Deposit, sale: Sale?) {
+pub proof fn forecast_coats_are_real(eggs: Eggs, mulberry: Tree, deposit: Deposit, sale: Sale?) {
   require deposit <= season.price(eggs)
 
   claim if season.raise(eggs, mulberry, sale, deposit) returns year {
-    (year.ending() is :cocoons) == saves_coats(eggs, mulberry, deposit, sale)
+    (year.ending() is :cocoons) == forecast_keeps_coats(eggs, mulberry, deposit, sale)
   }
 
   if season.raise(eggs, mulberry, sale, deposit) returns year {
@@ -116,7 +122,7 @@ pub proof fn saving_is_real(eggs: Eggs, mulberry: Tree, deposit: Deposit, sale: 
 // Some worms were sold, and selling fewer at that stage, or none, would have kept the coats.
 pub spec fn was_oversold(year: Season, mulberry: Tree) -> Bool {
   any other: Sale? {
-    sells_fewer(other, year) and saves_coats(year.eggs(), mulberry, year.deposit, other)
+    sells_fewer(other, year) and forecast_keeps_coats(year.eggs(), mulberry, year.deposit, other)
   }
 }
 
@@ -133,7 +139,7 @@ pub fn sold_too_many(year: Season, mulberry: Tree) -> Bool uses nothing {
 
   for scene in 1..scene_count {
     for count in 0..year.stages[scene].sold.worms {
-      invariant none_saves_before(year, mulberry, scene, count)
+      invariant none_keeps_coats_before(year, mulberry, scene, count)
 
       fewer: Sale? = if count > 0 { Sale { scene, count } } else { none }
       if trial(year.eggs(), mulberry, year.deposit, fewer).keeps_coats { return true }
@@ -169,7 +175,12 @@ data Stock { worms: Int, leaves: Int, earnings: Int }
 
 fn Stock.after(self, scene: Scene, sale: Sale?, leaf_count: LeafCount) -> Stock {
   claim result.matches(
-    next(Holdings { worms: @worms, leaves: @leaves, earnings: @earnings }, scene, sale, leaf_count)
+    holdings_after_stage(
+      Holdings { worms: @worms, leaves: @leaves, earnings: @earnings },
+      scene,
+      sale,
+      leaf_count,
+    )
   )
 
   sold = selling.deal(sale, scene, @worms)

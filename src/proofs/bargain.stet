@@ -1,5 +1,7 @@
-// Why the search finds the best sale. A trial and a real season come to the same `worth`, and an
-// offer of more worms than hatched is worth no more than an offer of them all.
+// Why the search finds the best sale, and why a sale is blamed just if a smaller one would have
+// kept the coats. Both rest on a forecast of the margin and the coats, which a trial and a real
+// season agree with. The forecast repeats the season's rules on purpose, so that one slip can't
+// change both.
 part of bargain
 
 spec data Holdings { worms: Int, leaves: Int, earnings: Int }
@@ -8,7 +10,12 @@ spec fn Stock.matches(self, held: Holdings) -> Bool {
   @worms == held.worms and @leaves == held.leaves and @earnings == held.earnings
 }
 
-spec fn next(held: Holdings, scene: Scene, sale: Sale?, leaf_count: Int) -> Holdings {
+spec fn holdings_after_stage(
+  held: Holdings,
+  scene: Scene,
+  sale: Sale?,
+  leaf_count: Int,
+) -> Holdings {
   sold = if sale is some(offer) and offer.scene == scene { min(offer.count, held.worms) } else { 0 }
   appetite = season.appetites[scene]
   fed = min(held.worms - sold, held.leaves * season.bites_per_leaf / appetite)
@@ -25,10 +32,16 @@ spec fn holdings(eggs: Eggs, mulberry: Tree, sale: Sale?, stages: Int) -> Holdin
     return Holdings { worms: eggs, leaves: mulberry.crowns[0].leaves.size, earnings: 0 }
   }
 
-  next(holdings(eggs, mulberry, sale, stages - 1), stages - 1, sale, mulberry.leaf_count)
+  holdings_after_stage(
+    holdings(eggs, mulberry, sale, stages - 1),
+    stages - 1,
+    sale,
+    mulberry.leaf_count,
+  )
 }
 
-spec fn worth(eggs: Eggs, mulberry: Tree, deposit: Deposit, sale: Sale?) -> Int {
+// The cocoons that the holdings would end with, minus what would be owed.
+spec fn forecast_margin(eggs: Eggs, mulberry: Tree, deposit: Deposit, sale: Sale?) -> Int {
   opaque
   held = holdings(eggs, mulberry, sale, scene_count)
   held.worms - max(eggs.ceil_div(2) - deposit - held.earnings, 0)
@@ -41,12 +54,12 @@ spec fn Outcome.follows_from(
   deposit: Deposit,
   sale: Sale?,
 ) -> Bool {
-  @margin == worth(eggs, mulberry, deposit, sale)
-    and @keeps_coats == saves_coats(eggs, mulberry, deposit, sale)
+  @margin == forecast_margin(eggs, mulberry, deposit, sale)
+    and @keeps_coats == forecast_keeps_coats(eggs, mulberry, deposit, sale)
 }
 
 // The order of ties that the coats don't settle: no sale, then by count, then by scene.
-spec fn place(sale: Sale?) -> Int {
+spec fn tie_order(sale: Sale?) -> Int {
   if sale is some(offer) { offer.count * scene_count + offer.scene } else { 0 }
 }
 
@@ -57,15 +70,18 @@ spec fn is_preferred(
   chosen: Sale?,
   other: Sale?,
 ) -> Bool {
-  (ours, theirs) = (worth(eggs, mulberry, deposit, chosen), worth(eggs, mulberry, deposit, other))
-  we_keep = saves_coats(eggs, mulberry, deposit, chosen)
-  they_keep = saves_coats(eggs, mulberry, deposit, other)
-  wins_tie = if we_keep == they_keep { place(chosen) <= place(other) } else { we_keep }
+  (ours, theirs) = (
+    forecast_margin(eggs, mulberry, deposit, chosen),
+    forecast_margin(eggs, mulberry, deposit, other),
+  )
+  we_keep = forecast_keeps_coats(eggs, mulberry, deposit, chosen)
+  they_keep = forecast_keeps_coats(eggs, mulberry, deposit, other)
+  wins_tie = if we_keep == they_keep { tie_order(chosen) <= tie_order(other) } else { we_keep }
   ours > theirs or (ours == theirs and wins_tie)
 }
 
-// It's the best of those that come before this count and scene.
-spec fn leads(
+// `chosen` is the best of the sales that the search tries before this count and scene.
+spec fn is_best_so_far(
   eggs: Eggs,
   mulberry: Tree,
   deposit: Deposit,
@@ -74,13 +90,13 @@ spec fn leads(
   scene: Int,
 ) -> Bool {
   reached = count * scene_count + scene
-  place(chosen) < reached and every other: Sale? {
-    if place(other) < reached { is_preferred(eggs, mulberry, deposit, chosen, other) }
+  tie_order(chosen) < reached and every other: Sale? {
+    if tie_order(other) < reached { is_preferred(eggs, mulberry, deposit, chosen, other) }
   }
 }
 
 // None of the smaller sales that come before this scene and count would have kept the coats.
-spec fn none_saves_before(year: Season, mulberry: Tree, scene: Int, count: Int) -> Bool {
+spec fn none_keeps_coats_before(year: Season, mulberry: Tree, scene: Int, count: Int) -> Bool {
   every other: Sale? {
     is_tried = if other is some(offer) {
       offer.scene < scene or (offer.scene == scene and offer.count < count)
@@ -90,7 +106,7 @@ spec fn none_saves_before(year: Season, mulberry: Tree, scene: Int, count: Int) 
     }
 
     if is_tried and sells_fewer(other, year) {
-      not saves_coats(year.eggs(), mulberry, year.deposit, other)
+      not forecast_keeps_coats(year.eggs(), mulberry, year.deposit, other)
     }
   }
 }
@@ -138,11 +154,11 @@ proof fn holdings_are_real(eggs: Eggs, mulberry: Tree, sale: Sale?, year: Season
   prove holdings(eggs, mulberry, sale, scene).worms == year.stages[scene].worms
 }
 
-proof fn worth_is_real(eggs: Eggs, mulberry: Tree, deposit: Deposit, sale: Sale?) {
+proof fn forecast_margin_is_real(eggs: Eggs, mulberry: Tree, deposit: Deposit, sale: Sale?) {
   require deposit <= season.price(eggs)
 
   claim if season.raise(eggs, mulberry, sale, deposit) returns year {
-    year.cocoons() - year.debt() == worth(eggs, mulberry, deposit, sale)
+    year.cocoons() - year.debt() == forecast_margin(eggs, mulberry, deposit, sale)
   }
 
   if season.raise(eggs, mulberry, sale, deposit) returns year {
