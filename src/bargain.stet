@@ -45,6 +45,68 @@ pub fn best(eggs: Eggs, mulberry: Tree, deposit: Deposit = 0) -> Sale? uses noth
   chosen
 }
 
+// Whether selling fewer worms at the same stage, or none, would have kept the coats.
+pub fn sold_too_many(year: Season, mulberry: Tree) -> Bool uses nothing {
+  claim result == was_oversold(year, mulberry)
+
+  for scene in 1..scene_count {
+    for count in 0..year.stages[scene].sold.worms {
+      invariant none_keeps_coats_before(year, mulberry, scene, count)
+
+      fewer: Sale? = if count > 0 { Sale { scene, count } } else { none }
+      if trial(year.eggs(), mulberry, year.deposit, fewer).keeps_coats { return true }
+    }
+  }
+
+  false
+}
+
+// How the season would end after this sale.
+fn trial(eggs: Eggs, mulberry: Tree, deposit: Deposit, sale: Sale?) -> Outcome {
+  claim result.follows_from(eggs, mulberry, deposit, sale)
+
+  var stock = Stock { worms: eggs, leaves: mulberry.crowns[0].leaves.size, earnings: 0 }
+  for scene in 0..scene_count {
+    invariant stock.matches(holdings(eggs, mulberry, sale, scene))
+
+    stock = stock.after(scene, sale, mulberry.leaf_count)
+  }
+
+  debt = season.owed(eggs, deposit, stock.earnings)
+  Outcome { margin: stock.worms - debt, keeps_coats: season.keeps_coats(stock.worms, debt) }
+}
+
+// `margin` is the cocoons that would be spun, minus what would be owed.
+data Outcome { margin: Int, keeps_coats: Bool }
+
+fn Outcome.beats(self, other: Outcome) -> Bool {
+  (@margin, @keeps_coats) > (other.margin, other.keeps_coats)
+}
+
+// What the household has as a stage begins.
+data Stock { worms: Int, leaves: Int, earnings: Int }
+
+fn Stock.after(self, scene: Scene, sale: Sale?, leaf_count: LeafCount) -> Stock {
+  claim result.matches(
+    holdings_after_stage(
+      Holdings { worms: @worms, leaves: @leaves, earnings: @earnings },
+      scene,
+      sale,
+      leaf_count,
+    )
+  )
+
+  sold = selling.deal(sale, scene, @worms)
+  eaten = season.meal(@worms - sold.worms, @leaves, scene)
+  Stock {
+    worms: eaten.fed,
+    leaves: (@leaves - eaten.leaves) * leaf_count,
+    earnings: @earnings + sold.cocoons,
+  }
+}
+
+// ## What's proved of the answers
+
 // In the season that's really raised, no sale leaves the household better off, nor does selling
 // nothing. Any that does as well either loses coats that the best keeps, or ends the same way and
 // offers more worms, or as many and no earlier.
@@ -90,35 +152,6 @@ pub proof fn the_best_keeps_the_coats(eggs: Eggs, mulberry: Tree, deposit: Depos
   nothing_beats_the_best(eggs, mulberry, deposit, other)
 }
 
-// Whether the holdings would keep the coats after this sale. This works the season out from its
-// start, while `season.keeps_coats` judges cocoons and a debt that are already known.
-pub spec fn forecast_keeps_coats(
-  eggs: Eggs,
-  mulberry: Tree,
-  deposit: Deposit,
-  sale: Sale?,
-) -> Bool {
-  opaque
-  held = holdings(eggs, mulberry, sale, scene_count)
-  held.worms > 0 and held.worms >= eggs.ceil_div(2) - deposit - held.earnings
-}
-
-// That's how the season that's really raised would end.
-pub proof fn forecast_coats_are_real(eggs: Eggs, mulberry: Tree, deposit: Deposit, sale: Sale?) {
-  require deposit <= season.price(eggs)
-
-  claim if season.raise(eggs, mulberry, sale, deposit) returns year {
-    (year.ending() is :cocoons) == forecast_keeps_coats(eggs, mulberry, deposit, sale)
-  }
-
-  if season.raise(eggs, mulberry, sale, deposit) returns year {
-    holdings_are_real(eggs, mulberry, sale, year, scene_count - 1)
-    held = holdings(eggs, mulberry, sale, scene_count)
-    prove year.cocoons() == held.worms
-    prove year.earnings() == held.earnings
-  }
-}
-
 // Some worms were sold, and selling fewer at that stage, or none, would have kept the coats.
 pub spec fn was_oversold(year: Season, mulberry: Tree) -> Bool {
   any other: Sale? {
@@ -131,63 +164,5 @@ pub spec fn sells_fewer(other: Sale?, year: Season) -> Bool {
     offer.count < year.stages[offer.scene].sold.worms
   } else {
     year.stages[1..].any(stage => stage.sold.worms > 0)
-  }
-}
-
-pub fn sold_too_many(year: Season, mulberry: Tree) -> Bool uses nothing {
-  claim result == was_oversold(year, mulberry)
-
-  for scene in 1..scene_count {
-    for count in 0..year.stages[scene].sold.worms {
-      invariant none_keeps_coats_before(year, mulberry, scene, count)
-
-      fewer: Sale? = if count > 0 { Sale { scene, count } } else { none }
-      if trial(year.eggs(), mulberry, year.deposit, fewer).keeps_coats { return true }
-    }
-  }
-
-  false
-}
-
-// `margin` is the cocoons that would be spun, minus what would be owed.
-data Outcome { margin: Int, keeps_coats: Bool }
-
-fn Outcome.beats(self, other: Outcome) -> Bool {
-  (@margin, @keeps_coats) > (other.margin, other.keeps_coats)
-}
-
-fn trial(eggs: Eggs, mulberry: Tree, deposit: Deposit, sale: Sale?) -> Outcome {
-  claim result.follows_from(eggs, mulberry, deposit, sale)
-
-  var stock = Stock { worms: eggs, leaves: mulberry.crowns[0].leaves.size, earnings: 0 }
-  for scene in 0..scene_count {
-    invariant stock.matches(holdings(eggs, mulberry, sale, scene))
-
-    stock = stock.after(scene, sale, mulberry.leaf_count)
-  }
-
-  debt = season.owed(eggs, deposit, stock.earnings)
-  Outcome { margin: stock.worms - debt, keeps_coats: season.keeps_coats(stock.worms, debt) }
-}
-
-// What the household has as a stage begins.
-data Stock { worms: Int, leaves: Int, earnings: Int }
-
-fn Stock.after(self, scene: Scene, sale: Sale?, leaf_count: LeafCount) -> Stock {
-  claim result.matches(
-    holdings_after_stage(
-      Holdings { worms: @worms, leaves: @leaves, earnings: @earnings },
-      scene,
-      sale,
-      leaf_count,
-    )
-  )
-
-  sold = selling.deal(sale, scene, @worms)
-  eaten = season.meal(@worms - sold.worms, @leaves, scene)
-  Stock {
-    worms: eaten.fed,
-    leaves: (@leaves - eaten.leaves) * leaf_count,
-    earnings: @earnings + sold.cocoons,
   }
 }
