@@ -30,7 +30,7 @@ fn verse(stage: Stage, scene: Scene) -> Str {
     "They lift their heads, and nothing comes."
   } else if stage.starved() > 0 {
     "The last leaf, and still they are hungry."
-  } else if not stage.fates.has(:hanging) {
+  } else if stage.is_bare() {
     "The last leaf is just enough."
   } else {
     usual_verse(scene)
@@ -48,7 +48,7 @@ pub fn of_scene(year: Season, scene: Scene) -> Caption {
   if stage.starved() > 0 { worm_line.add(", {stage.starved().with_commas()} starved") }
 
   var tally: List<Text> = [tree_line, worm_line]
-  if stage.sold.worms > 0 {
+  if stage.has_sale() {
     price = counted(stage.sold.cocoons, "cocoon", "cocoons")
     tally.push("{counted(stage.sold.worms, "worm", "worms")} sold for {price}")
   }
@@ -59,7 +59,7 @@ pub fn of_scene(year: Season, scene: Scene) -> Caption {
 fn debt_words(year: Season) -> Str {
   if year.ending() is :cocoons {
     "paid from the harvest"
-  } else if year.stages.any(stage => stage.sold.worms > 0) {
+  } else if year.stages.any(stage => stage.has_sale()) {
     "still owed after the sale"
   } else {
     "owed for the eggs"

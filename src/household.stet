@@ -48,7 +48,7 @@ pub fn paint(stage: Stage, scene: Scene, yard: Yard) -> List<Html> {
   }
 
   var people = [grandmother(stage, scene, vec2(yard.house + 228.0, house.floor))] + outdoors
-  if stage.sold.worms > 0 { people.push(neighbor(scene, vec2(yard.house + 24.0, 69.0))) }
+  if stage.has_sale() { people.push(neighbor(scene, vec2(yard.house + 24.0, 69.0))) }
   people
 }
 
@@ -166,7 +166,7 @@ fn parents_searching(stage: Stage, yard: Yard) -> List<Html> {
     figures.paint(:father, top, :right, looking_up),
     figures.paint(:mother, vec2(yard.tree + 52.0, 12.0), :left, reaching),
     basket((yard.tree + 84.0, 16), stage.picked() > 0),
-    basket((yard.tree - 112.0, 14), stage.picked() > 0 and stage.fates.has(:hanging)),
+    basket((yard.tree - 112.0, 14), stage.picked() > 0 and not stage.is_bare()),
   ]
 }
 
@@ -192,7 +192,7 @@ fn child_aloft(stage: Stage, yard: Yard) -> Html {
   }
 
   leaf: Html = "<use class='last-leaf' href='#leaf' fill='{leaf_green}' transform='translate(13 -37) rotate(22) scale(25)'/>"
-  has_last_leaf = stage.picked() > 0 and not stage.fates.has(:hanging)
+  has_last_leaf = stage.picked() > 0 and stage.is_bare()
   figures.paint(:child, yard.seat, :right, perching, if has_last_leaf { [leaf] } else { [] })
 }
 

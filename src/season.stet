@@ -43,6 +43,12 @@ pub fn Stage.picked(self) -> Int { count(@fates, :picked) }
 
 pub fn Stage.left(self) -> Int { count(@fates, :hanging) }
 
+// No leaf is left on the tree, whether it was stripped at this stage or before.
+pub fn Stage.is_bare(self) -> Bool { not @fates.has(:hanging) }
+
+// Some worms changed hands, even if they earned nothing.
+pub fn Stage.has_sale(self) -> Bool { @sold.worms > 0 }
+
 // Each worm that was fed had its fill of leaves that were picked at this stage.
 spec fn is_fed_from_the_tree(stage: Stage, appetite: Int) -> Bool {
   0 <= stage.fed <= stage.worms - stage.sold.worms
