@@ -1,13 +1,13 @@
 // The words on the scroll.
 import ./bargain
 import ./picking
-import ./season { Season, Stage }
+import ./season { Ending, Season, Stage }
 import ./tree { Scene, Tree }
 
 // `tally` gives the numbers, a line at a time.
 pub data Caption { title: Text, verse: Text, tally: List<Text> }
 
-table title(scene: Scene) -> Str {
+table scene_title(scene: Scene) -> Str {
   0 => "The hatching"
   1 => "After the first sleep"
   2 => "After the second sleep"
@@ -23,7 +23,7 @@ table usual_verse(scene: Scene) -> Str {
   4 => "All are fed, and the tree is not yet bare."
 }
 
-fn verse(stage: Stage, scene: Scene) -> Str {
+fn scene_verse(stage: Stage, scene: Scene) -> Str {
   if stage.unsold() == 0 {
     "The house is quiet."
   } else if stage.picked() == 0 {
@@ -53,7 +53,26 @@ pub fn of_scene(year: Season, scene: Scene) -> Caption {
     tally.push("{counted(stage.sold.worms, "worm", "worms")} sold for {price}")
   }
 
-  Caption { title: title(scene), verse: verse(stage, scene), tally }
+  Caption { title: scene_title(scene), verse: scene_verse(stage, scene), tally }
+}
+
+table ending_title(ending: Ending) -> Str {
+  :cocoons      => "The spinning"
+  :pawned_coats => "The road to the pawnshop"
+}
+
+fn ending_verse(year: Season, mulberry: Tree) -> Str {
+  if year.ending() is :cocoons {
+    "The debt is paid, and the coats stay in the chest."
+  } else if year.eggs() == 0 {
+    "No eggs, no silk, and rice must still be bought."
+  } else if year.stages.any(stage => stage.starved() != 0) {
+    "The silk has failed. Winter is a long way off, they say."
+  } else if bargain.sold_too_many(year, mulberry) {
+    "Not one went hungry, but too many were sold."
+  } else {
+    "Not one went hungry, and still it was not enough."
+  }
 }
 
 fn debt_words(year: Season) -> Str {
@@ -81,26 +100,7 @@ pub fn of_ending(year: Season, mulberry: Tree) -> Caption {
   ]
   if year.deposit > 0 { tally.push("{year.deposit.with_commas()} paid as a deposit") }
 
-  match year.ending() {
-    :cocoons => Caption {
-      title: "The spinning",
-      verse: "The debt is paid, and the coats stay in the chest.",
-      tally,
-    }
-    :pawned_coats => Caption {
-      title: "The road to the pawnshop",
-      verse: if year.eggs() == 0 {
-        "No eggs, no silk, and rice must still be bought."
-      } else if year.stages.any(stage => stage.starved() != 0) {
-        "The silk has failed. Winter is a long way off, they say."
-      } else if bargain.sold_too_many(year, mulberry) {
-        "Not one went hungry, but too many were sold."
-      } else {
-        "Not one went hungry, and still it was not enough."
-      },
-      tally,
-    }
-  }
+  Caption { title: ending_title(year.ending()), verse: ending_verse(year, mulberry), tally }
 }
 
 pub fn counted(count: Int, one: Str, many: Str) -> Text {
