@@ -15,7 +15,7 @@ pub fn parse_deposit(digits: Str, eggs: Eggs) -> Deposit? {
     result is none
   }
 
-  deposit = try digits.parse_digits(10)
+  deposit = try plain_digits.parse(digits)
   if deposit <= price(eggs) { deposit } else { none }
 }
 

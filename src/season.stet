@@ -2,6 +2,7 @@
 part money, proofs/season
 
 import ./picking { Fate, count }
+import ./plain_digits
 import ./rule
 import ./selling { Deal, Sale }
 import ./tree { Scene, Tree, scene_count }

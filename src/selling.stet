@@ -1,4 +1,5 @@
 // The terms on which a neighbor buys worms, once in a season.
+import ./plain_digits
 import ./tree { Scene, scene_count }
 
 // Nobody buys hatchlings.
@@ -44,13 +45,7 @@ pub fn deal(sale: Sale?, scene: Scene, alive: Int) -> Deal {
 pub fn parse(text: Str) -> Sale? {
   (stage, some(count)) = text.cut(':') else return none
   Sale {
-    scene: try SaleScene.of((try whole_number(stage)) - 1),
-    count: try Count.of(try whole_number(count)),
+    scene: try SaleScene.of((try plain_digits.parse(stage)) - 1),
+    count: try Count.of(try plain_digits.parse(count)),
   }
-}
-
-// A number too large for an Int is read as the largest, since either would sell every worm.
-fn whole_number(digits: Str) -> Int? {
-  if digits.is_empty() or not digits.bytes.all(byte => byte.is_digit()) { return none }
-  digits.to_int() else Int.max_value()
 }
