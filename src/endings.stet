@@ -11,14 +11,14 @@ pub data Tableau { width: F64, parts: List<Html> }
 
 const columns = 10
 const usual_rows = 12
-const screen_width = 132.0
+const frame_width = 132.0
 
-// There's room for this many screens. If they can't hold the harvest they're built taller, and
+// There's room for this many frames. If they can't hold the harvest they're built taller, and
 // share the extra rows in these proportions. That makes a hill, which is low under the caption.
 const hill: List<Int> = [1, 6, 10, 13, 9, 4]
 
-// How many rows each screen has.
-fn screen_rows(cocoons: Int) -> List<Int> {
+// How many rows each frame has.
+fn frame_rows(cocoons: Int) -> List<Int> {
   needed = cocoons.ceil_div(columns)
   extra = needed - usual_rows * hill.size
   if extra <= 0 { return List.filled(needed.ceil_div(usual_rows), usual_rows) }
@@ -32,15 +32,15 @@ fn screen_rows(cocoons: Int) -> List<Int> {
 
 // Every cocoon is painted.
 pub fn harvest(cocoons: Int) -> Tableau {
-  screens = screen_rows(cocoons)
+  frames = frame_rows(cocoons)
   var parts = List<Html>()
-  for index, rows in screens {
-    at = vec2(110.0 + screen_width * F64(index), 0.0)
-    remaining = cocoons - columns * screens[..index].sum()
-    parts.push(placed(at, screen(rows, min(columns * rows, remaining))))
+  for index, rows in frames {
+    at = vec2(110.0 + frame_width * F64(index), 0.0)
+    remaining = cocoons - columns * frames[..index].sum()
+    parts.push(placed(at, frame(rows, min(columns * rows, remaining))))
   }
 
-  end = 110.0 + screen_width * F64(screens.size)
+  end = 110.0 + frame_width * F64(frames.size)
   plucking = Pose { near_hand: (17, -50), far_hand: (19, -60), gaze: -10.0 }
   cheering = Pose { ..walking, near_hand: (14, -66), far_hand: (-13, -64), gaze: -20.0 }
   admiring = Pose { near_hand: (15, -36), far_hand: (17, -42), gaze: 10.0 }
@@ -57,7 +57,7 @@ pub fn harvest(cocoons: Int) -> Tableau {
 }
 
 // A standing lattice of straw, with a cell for each worm to spin in. It fills from the top.
-fn screen(rows: Int, cocoons: Int) -> List<Html> {
+fn frame(rows: Int, cocoons: Int) -> List<Html> {
   top = -32.0 - 10.5 * F64(rows)
   var parts: List<Html> = [
     beam((20, -150), (8, -4), 2.0),

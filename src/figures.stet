@@ -44,9 +44,8 @@ fn point(spot: Spot) -> Point { vec2(spot.0, spot.1) }
 
 fn spot(at: Point) -> Spot { (at.x, at.y) }
 
-// The joint between two bones of this length, which bends to one side or the other as `side` is 1
-// or
-// -1. A limb that's asked to reach too far is drawn straight.
+// The joint between two bones of this length. A `side` of 1 bends it one way, and -1 the other. A
+// limb that's asked to reach too far is drawn straight.
 fn joint(from: Point, to: Point, bone: F64, side: F64) -> Point {
   half = (to - from) / 2.0
   bend = max(bone * bone - half.length_squared(), 0.0).sqrt()
