@@ -1,21 +1,28 @@
 # The Last Mulberry Leaf
 
-A command that paints an SVG handscroll. A Song dynasty household picks one mulberry through the five stages of their silkworms' lives. Between scenes, each leaf that they leave turns into a shoot. The living tree is in black, and all that the picking cost is behind it in pale wash. The scroll ends in cocoons, or on the road to the pawnshop.
+This program paints a handscroll, as an SVG picture, in which a Song dynasty household strips one mulberry to feed its silkworms. You say how many eggs they dare to hatch, and the scroll shows what comes of it.
 
-Build it with `stet build`, say how many eggs to hatch, and open the scroll in a browser:
+The tree appears five times, once for each stage of the worms' lives. Between scenes, each leaf that the family leaves turns into a new shoot. The living tree is in black, and all that the picking cost stands behind it in pale wash. The scroll ends in cocoons, or with the winter coats on the road to the pawnshop.
 
-    tmp/main 300 -o careful.svg    # every worm spins, and leaves are left
-    tmp/main 600 -o daring.svg     # the tree is stripped, but the debt is paid
-    tmp/main 800 -o ruin.svg       # the winter coats go
-    tmp/main 1800 --rule 'F[++L]F[--L]F[+L]-L' > bushy.svg
-    tmp/main 800 --sell 4:401 -o saved.svg    # a neighbor buys half, and the coats stay
-    tmp/main 800 --deposit 304 -o thrift.svg  # last year's silk saves the coats
-    tmp/main 800 --sell best --account        # the best sale, as six lines of text
+## Painting a scroll
+Run these two commands at the top of the project, and then open `tmp/scroll.svg` in a browser:
 
-It exits with 2 for bad eggs, a bad rule, a bad deposit or a bad sale, and with 1 if the scroll or the account can't be written.
+    stet build
+    tmp/main 600 -o tmp/scroll.svg
+
+Those 600 eggs strip the tree, but spin 331 cocoons, which is enough to pay for them. Here are some other seasons to try, with the options that the sections below explain:
+
+    tmp/main 300 -o tmp/careful.svg                 # Every worm spins, and leaves are left.
+    tmp/main 800 -o tmp/ruin.svg                    # The winter coats go.
+    tmp/main 800 --sell 4:401 -o tmp/saved.svg      # A neighbor buys half, and the coats stay.
+    tmp/main 800 --deposit 304 -o tmp/thrift.svg    # Last year's silk saves the coats.
+    tmp/main 800 --sell best --account              # This tells of the best sale in six lines.
+    tmp/main 1800 --rule 'F[++L]F[--L]F[+L]-L' -o tmp/bushy.svg    # A bushier tree feeds more.
+
+Without `-o` or `--out`, the scroll is printed. The program exits with 2 for bad eggs, a bad rule, a bad deposit or a bad sale, and with 1 if the scroll or the account can't be written.
 
 ## The rule
-The rule spells out the shoot that a leaf becomes. The standard one is `F[++L]F[--L]+L`.
+`--rule RULE` spells out the shoot that a leaf becomes. The standard rule is `F[++L]F[--L]+L`.
 
 | Symbol | Meaning |
 |-|-|
@@ -28,7 +35,7 @@ A rule has at least one `F`, from one to four `L`s, and at most 60 symbols. Spac
 
 If no `L` stands on an `F`, every leaf grows at the top of the trunk, and the picking barely shows. Such a rule is accepted, but its leaves make one blot and leave hardly any ghost. Put wood before a leaf: write `F[+L][-L]` or `[+FL][-FL]F` in place of `[+L][-L]F`. Wood in a fork that has already closed doesn't count, so `[F]L` should be `[FL]`.
 
-A thicket of bare wood may hide the leaf that's picked in the first scene, since the wash is behind the ink. That's rare, and takes many `F`s crowded around the leaf. If you can't find the leaf, take out some of the forks that have no `L`.
+A thicket of bare wood may hide the leaf that's picked in the first scene, since the wash is behind the ink. That's rare, but if you can't find the leaf, try fewer `F`s in the forks that have no `L`.
 
 ## The worms
 A leaf is 1,000 bites. A worm needs 1 bite at its first stage, then 5, 25, 125 and 625. The eggs cost a cocoon for every two, rounded up, and are bought on credit.
@@ -54,45 +61,29 @@ A leaf is 1,000 bites. A worm needs 1 bite at its first stage, then 5, 25, 125 a
 A stage's cost is how many leaves of the unpicked tree's last scene its picking took or cancelled.
 
 ## What's proved
-These hold for every rule that's accepted, any number of eggs, any deposit up to their price and any sale, in a run that doesn't panic.
+The proofs cover every rule that's accepted, any number of eggs, any deposit up to their price and any sale, in a run that doesn't panic. They begin with the three promises of SPEC.md.
 
-**The tree**
-- The rule is read exactly as it was written, less its spaces.
-- From one scene to the next, the unpicked tree keeps its old wood, and every leaf becomes one shoot with as many limbs as the rule has `F`s and as many leaves as it has `L`s. That shoot is joined to where its leaf hung, and is recorded as that leaf's.
-- So the leaves multiply by the rule's number of `L`s, and a worm's hunger multiplies by more.
+1. **Black and pale together make exactly the tree that would have grown unpicked.** Each of its branches and leaves is given to one of the two, once. It's pale just if it's a leaf that was picked, or would have grown from one.
+2. **Every leaf eaten comes from that tree.** Each of its leaves is hanging, picked, or lost to an earlier picking. A lost leaf is never picked, and the worms eat only what was picked at that stage.
+3. **Only fully fed worms spin.** A worm goes on to the next stage only if it had its fill, and there are as many cocoons as worms fed at the last.
 
-**The season**
-- Each leaf of the tree that's painted has one fate: hanging, picked or lost.
-- A leaf is lost exactly if it would have grown from one that was picked or lost, and only a leaf that isn't lost is picked.
-- Each worm that counts as fed had its fill of leaves picked at that stage. Only fed worms go on, and there are as many cocoons as were fed at the last stage.
-- No worm starves while a leaf hangs, and no more leaves are picked than the worms need.
-- The family follows each stage's picking order, and skips no leaf. The order itself is only tested.
-- Worms are sold only at the sale's stage, as many as were offered or are alive, and at that stage's price.
-- The worms sold, the worms starved and the cocoons add up to the eggs.
-- A deposit is accepted just if it's plain digits and no more than the price of the eggs.
-- What's owed is that price less the deposit and what the sale earned, or 0 if they come to more. It's never negative.
-- The five costs and the leaves left at the end add up to the unpicked tree's leaves in the last scene.
-- The coats are kept just if at least one cocoon was spun and the cocoons cover what's owed.
-- With the same STAGE:COUNT, or no sale, a larger deposit gives the same cocoons and the same price for the worms, and never costs the coats.
-- For a given deposit, `--sell best` makes cocoons minus what's owed as great as it can be. Ties go to keeping the coats, then no sale, then the fewest worms, then the earliest stage.
-- If any sale, or selling nothing, would keep the coats, `--sell best` keeps them with the same deposit.
-- The ending's verse says that too many were sold just if the coats are pawned, no worm starved, and selling fewer at that stage, or none, would have kept them with the same deposit. The other verses are only tested.
+The rule is read exactly as it was written, less its spaces. The unpicked tree keeps its old wood, and each leaf becomes one shoot, joined where it hung, with a limb for each `F` and a leaf for each `L`. The worms' hunger multiplies faster than those leaves. All that's black is joined to the top of the trunk through black wood.
 
-**The ink**
-- Every branch and leaf of the unpicked tree is given to the black or to the pale, exactly once. It's pale just if it is, or grew from, a leaf that was picked or lost.
-- Nothing black floats: it's joined to the top of the trunk through black wood.
+Nothing is wasted or miscounted. No worm starves while a leaf hangs, no more leaves are picked than the worms need, and the family skips no leaf in its picking order. The worms sold, the worms starved and the cocoons add up to the eggs. The five costs and the leaves left at the end add up to the unpicked tree's leaves in the last scene.
+
+The money is as the sections above say: which deposits are accepted, when worms are sold, how many and at what price, what's owed, and whether the coats are kept. With the same STAGE:COUNT, or no sale, a larger deposit gives the same cocoons and the same price for the worms, and never costs the coats.
+
+For a given deposit, `--sell best` makes cocoons minus what's owed as great as it can be, and settles ties as described above. If any sale, or selling nothing, would keep the coats, it keeps them.
+
+The ending says "Not one went hungry, but too many were sold." just if the coats are pawned, no worm starved, and selling fewer at that stage, or none, would have kept them with the same deposit.
 
 ## What's only tested
-- **Which rules are refused.** The proofs would hold if a good rule were turned away.
-- **The shape of a shoot:** which way it sets out, its turns, lengths and mirroring, and which of its own limbs each part stands on. The sapling's size is only tested too, and so is that the leaves all stay at the top of the trunk just if no `L` stands on an `F`.
-- **The picking order,** which puts the highest and farthest leaves first until the last stage.
-- **The numbers** of bites in a leaf and in a meal. A plain string-rewriting model checks the counts of wood, leaves and cocoons that they lead to.
-- **The account's text,** and that its numbers are those of the scroll's captions. Both are written from one season. The costs are only proved in total, and each one is tested.
-- **The captions and all the painting.** The proofs stop at the lists of black and pale marks, the choice of ending, and whether its verse blames the sale. Tests read the SVG back, and check that:
-  - each mark is painted in its place and its ink, and black and pale are stroke for stroke the tree of a scroll with no eggs
-  - the wash, the layout, the leaves, the family, the trays, the cocoons and the captions are as NOTES.md says
-- **The command:** that its options reach the proved code as given, the reading of `--sell`, exit codes and saving, that `--deposit 0` changes nothing, and that the longest search for the best sale takes under a second.
+**All of the painting is only tested,** since the proofs stop at the lists of black and pale marks, the choice of ending and that one verse. Tests read the SVG back. They check that each mark is painted in its place and its ink, and that black and pale are stroke for stroke the tree of a scroll with no eggs. They also check the wash, the layout, the leaves, the people, the trays, the cocoons and the captions, whose rules are in NOTES.md. They don't render the SVG, so nothing checks how wide a caption runs in a viewer's font, or whether the figures and the landscape look right.
 
-The tests work out positions and opacities from the SVG's text, and don't render it. So nothing checks how wide a caption runs in a viewer's font, or whether the figures and the landscape look right.
+**Some of the growing and picking is only tested.** That includes which rules are refused, the sapling's size, the shape of a shoot, when the leaves all stay at the top of the trunk, and the picking order itself. A separate model checks the counts of wood, leaves and cocoons that follow from the size of a leaf and of each meal.
 
-Indexes and sums that aren't proved safe are checked at run time. So is that every number in the SVG is finite, that each leaf's rank fits an integer, and that the child's bough has a place that's high enough.
+**The command is only tested.** Tests check that its options reach the proved code as given, how `--sell` is read, the exit codes and the saving. They check the account's text, each of its costs, and that its numbers are those of the captions. They also check that `--deposit 0` changes nothing, and that the longest search for the best sale takes under a second.
+
+Indexes and sums that aren't proved safe are checked at run time. The program also checks there that every number in the SVG is finite, that each leaf's rank fits an integer, and that the child's bough has a place that's high enough.
+
+To run all the proofs and tests, use `stet prove --thorough` and then `stet test --thorough --scripts`.
